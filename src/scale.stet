@@ -1,0 +1,52 @@
+// Maps the content's positions onto the track's pixels. Pixels count from the start of the track.
+
+// A position in the content, or a number of positions.
+pub type Position = Int where it >= 0
+
+// The thumb needs a place at each end and one between them. On a track of three pixels it would
+// then be a single pixel long, and one page could carry it past the pointer.
+pub const shortest_track = 4
+
+// Window systems measure in 32 bits.
+pub const most_pixels = 0x7fff_ffff
+
+pub type Extent = Int where 1 <= it <= most_pixels
+pub type TrackLength = Int where shortest_track <= it <= most_pixels
+pub type Page = Int where it >= 1
+
+pub data Scale { length: Position, page: Page, track: TrackLength, min_thumb: Extent }
+
+// The offset at which the end of the content is in view.
+pub fn Scale.max_offset(self) -> Position { max(@length - @page, 0) }
+
+// The thumb's share of the track is the share of the content that's in view.
+pub fn Scale.thumb_length(self) -> Extent {
+  claim min(@min_thumb, @track - 2) <= result
+  claim if @length <= @page { result == @track } else { result <= @track - 2 }
+
+  if @length <= @page { return @track }
+
+  // This rounds up so that a page never moves the thumb by more than its own length.
+  share = @track.mul_div(@page, @length, :ceiling) else never
+  min(max(share, @min_thumb), @track - 2)
+}
+
+// How many pixels the thumb moves from one end of the content to the other.
+pub fn Scale.travel(self) -> Int { @track - @thumb_length() }
+
+// The thumb's first pixel.
+pub fn Scale.thumb_start(self, offset: Position) -> Int {
+  require offset <= @max_offset()
+
+  claim 0 <= result <= @travel()
+  claim (result == 0) == (offset == 0)
+  claim (result == @travel()) == (offset == @max_offset())
+
+  if offset == 0 { return 0 }
+  travel = @travel()
+  if offset == @max_offset() { return travel }
+
+  // Millions of offsets may round to an end, which is kept for the one that's really there.
+  nearest = travel.mul_div(offset, @max_offset(), :half_up) else never
+  nearest.clamp(1, travel - 1)
+}
