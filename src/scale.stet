@@ -19,6 +19,13 @@ pub data Scale { length: Position, page: Page, track: TrackLength, min_thumb: Ex
 // The offset at which the end of the content is in view.
 pub fn Scale.max_offset(self) -> Position { max(@length - @page, 0) }
 
+// Stops an offset at the ends of the content.
+pub fn Scale.nearest_offset(self, wanted: i128) -> Position {
+  claim result <= @max_offset()
+
+  Int(wanted.clamp(0, @max_offset()))
+}
+
 // The thumb's share of the track is the share of the content that's in view.
 pub fn Scale.thumb_length(self) -> Extent {
   claim min(@min_thumb, @track - 2) <= result

@@ -1,0 +1,71 @@
+// Places the scrollbar on the screen. This is the only module that knows which way it runs.
+//
+// The bounds are split lengthwise into the track and a lane for markers. They don't overlap, so
+// the thumb never hides a marker, and a crowd of markers never gets in the way of paging.
+
+import ./scale { Extent, TrackLength, most_pixels, shortest_track }
+
+pub type Axis = vertical | horizontal
+pub type Coordinate = Int where -most_pixels - 1 <= it <= most_pixels
+pub data Rect { x: Int, y: Int, width: Int, height: Int }
+
+pub type BadBounds = too_short | too_thin | out_of_range
+
+pub BadBounds is Shown {
+  fn text(self) -> Text {
+    match self {
+      :too_short => "a scrollbar has to be at least {shortest_track} pixels long"
+      :too_thin => "a scrollbar has to be thicker than its marker_lane"
+      :out_of_range => "a scrollbar's bounds have to fit in 32 bits"
+    }
+  }
+}
+
+pub type Layout {
+  axis: Axis,
+  x: Coordinate,
+  y: Coordinate,
+  pub readonly length: TrackLength,
+  track_thickness: Extent,
+  marker_thickness: Extent,
+}
+
+pub fn Layout.new(bounds: Rect, axis: Axis, marker_thickness: Extent) -> Layout fails BadBounds {
+  (length, thickness) = along_and_across(axis, bounds.width, bounds.height)
+  if length < shortest_track { fail :too_short }
+  if thickness <= marker_thickness { fail :too_thin }
+
+  Layout {
+    axis,
+    x: Coordinate.of(bounds.x) else fail :out_of_range,
+    y: Coordinate.of(bounds.y) else fail :out_of_range,
+    length: TrackLength.of(length) else fail :out_of_range,
+    track_thickness: Extent.of(thickness - marker_thickness) else fail :out_of_range,
+    marker_thickness,
+  }
+}
+
+// The rectangle of a stretch of the track.
+pub fn Layout.track_rect(self, start: Coordinate, length: Extent) -> Rect {
+  claim @along(result) == (start, length)
+
+  match @axis {
+    :vertical => Rect { x: @x, y: @y + start, width: @track_thickness, height: length }
+    :horizontal => Rect { x: @x + start, y: @y, width: length, height: @track_thickness }
+  }
+}
+
+fn along_and_across(axis: Axis, x: Int, y: Int) -> (Int, Int) {
+  match axis {
+    :vertical => (y, x)
+    :horizontal => (x, y)
+  }
+}
+
+// How far along the track a rectangle starts, and how long it is.
+pub spec fn Layout.along(self, rect: Rect) -> (Int, Int) {
+  match @axis {
+    :vertical => (rect.y - @y, rect.height)
+    :horizontal => (rect.x - @x, rect.width)
+  }
+}
