@@ -7,11 +7,13 @@ pub module
 
 must only panic explicitly
 
+import ./src/drag { Drag }
 import ./src/layout { Layout }
 import ./src/scale { Scale }
 
 pub type Axis = layout.Axis
 pub type BadBounds = layout.BadBounds
+pub type Coordinate = layout.Coordinate
 pub type Extent = scale.Extent
 pub type Position = scale.Position
 pub type Rect = layout.Rect
@@ -25,14 +27,29 @@ pub data Options {
   marker_lane: Extent = 6,
 }
 
+// Where the pointer was at an event, in the same coordinates as the bounds.
+pub data Pointer {
+  x: Coordinate,
+  y: Coordinate,
+  // The time since any fixed moment, such as the start of the program.
+  time: Duration,
+}
+
+// What's at a point.
+pub type Hit = nothing | thumb | before_thumb | after_thumb
+
+type Gesture = idle | dragging(Drag)
+
 pub type Scrollbar {
   options: Options,
   layout: Layout,
   scale: Scale,
+  gesture: Gesture = :idle,
   // The first position that's in view.
   pub readonly offset: Position = 0,
 }
   claim @offset <= @scale.max_offset()
+  claim if @gesture is :dragging(held) { held.anchor_offset <= @scale.max_offset() }
   claim @scale.track == @layout.length and @scale.min_thumb == @options.min_thumb
 
 // Makes a scrollbar at the start of content that has `length` positions, of which `visible` fit in
@@ -91,7 +108,7 @@ pub fn Scrollbar.thumb(self) -> Rect {
 pub fn Scrollbar.scroll_to(edit self, offset: Int) {
   claim @offset == offset.clamp(0, @max_offset())
 
-  @offset = offset.clamp(0, @max_offset())
+  @update(@layout, @scale, offset.clamp(0, @max_offset()))
 }
 
 // Scrolls by a number of positions, as for a wheel or an arrow key, and stops at the ends.
@@ -105,7 +122,8 @@ pub fn Scrollbar.set_content(edit self, length: Position, visible: Position) {
   claim @max_offset() == max(length - max(visible, 1), 0)
   claim @offset == min(old @offset, @max_offset())
 
-  @rescale(@layout, Scale { ..@scale, length, page: max(visible, 1) })
+  resized = Scale { ..@scale, length, page: max(visible, 1) }
+  @update(@layout, resized, min(@offset, resized.max_offset()))
 }
 
 // Moves or resizes the scrollbar.
@@ -114,13 +132,64 @@ pub fn Scrollbar.set_bounds(edit self, bounds: Rect) fails BadBounds {
   claim if fails { identical(self, old self) }
 
   placed = Layout(bounds, @options.axis, @options.marker_lane)
-  @rescale(placed, Scale { ..@scale, track: placed.length })
+  @update(placed, Scale { ..@scale, track: placed.length }, @offset)
 }
 
-fn Scrollbar.rescale(edit self, new_layout: Layout, new_scale: Scale) {
+// Every change that the pointer didn't make goes through here, so that a drag carries on from it.
+fn Scrollbar.update(edit self, new_layout: Layout, new_scale: Scale, offset: Position) {
   require new_scale.track == new_layout.length and new_scale.min_thumb == @options.min_thumb
+  require offset <= new_scale.max_offset()
 
-  @offset = min(@offset, new_scale.max_offset())
+  if @gesture is :dragging(held) and (new_scale != @scale or offset != @offset) {
+    @gesture = :dragging(Drag(held.pixel, offset))
+  }
+
   @layout = new_layout
   @scale = new_scale
+  @offset = offset
 }
+
+// What a press at this point would land on. Use it for cursors and tooltips.
+pub fn Scrollbar.hit(self, x: Coordinate, y: Coordinate) -> Hit {
+  lane = @layout.lane_at(x, y) else return :nothing
+  pixel = @layout.track_pixel(@layout.coordinate(x, y))
+  start = @scale.thumb_start(@offset)
+  match lane {
+    :track if pixel < start => :before_thumb
+    :track if pixel < start + @scale.thumb_length() => :thumb
+    :track => :after_thumb
+    :markers => :nothing
+  }
+}
+
+// Whether a press is being held. While it is, send every move and the release, even from outside
+// the bounds.
+pub fn Scrollbar.is_held(self) -> Bool { @gesture is not :idle }
+
+// The button went down. This replaces any earlier press whose release was lost.
+pub fn Scrollbar.press(edit self, pointer: Pointer) {
+  coordinate = @layout.coordinate(pointer.x, pointer.y)
+  @gesture = :idle
+  match @hit(pointer.x, pointer.y) {
+    :thumb => @gesture = :dragging(Drag(coordinate, @offset))
+    :nothing | :before_thumb | :after_thumb => {}
+  }
+}
+
+// The pointer moved.
+pub fn Scrollbar.move(edit self, pointer: Pointer) {
+  coordinate = @layout.coordinate(pointer.x, pointer.y)
+  match edit @gesture {
+    :idle => {}
+    :dragging(held) => @offset = held.move(@scale, @offset, coordinate)
+  }
+}
+
+// The button came up.
+pub fn Scrollbar.release(edit self, pointer: Pointer) {
+  @move(pointer)
+  @cancel()
+}
+
+// Ends a press that won't be released, as when the window loses focus. The offset stays as it is.
+pub fn Scrollbar.cancel(edit self) { @gesture = :idle }

@@ -6,6 +6,7 @@
 import ./scale { Extent, TrackLength, most_pixels, shortest_track }
 
 pub type Axis = vertical | horizontal
+pub type Lane = track | markers
 pub type Coordinate = Int where -most_pixels - 1 <= it <= most_pixels
 pub data Rect { x: Int, y: Int, width: Int, height: Int }
 
@@ -54,6 +55,23 @@ pub fn Layout.track_rect(self, start: Coordinate, length: Extent) -> Rect {
     :horizontal => Rect { x: @x + start, y: @y, width: length, height: @track_thickness }
   }
 }
+
+// Whichever of a point's coordinates runs along the track.
+pub fn Layout.coordinate(self, x: Coordinate, y: Coordinate) -> Coordinate {
+  if @axis is :vertical { y } else { x }
+}
+
+// How many pixels from the start of the track such a coordinate is.
+pub fn Layout.track_pixel(self, coordinate: Coordinate) -> Int { coordinate - @coordinate(@x, @y) }
+
+// The lane that a point is in, or none if it's outside the bounds.
+pub fn Layout.lane_at(self, x: Coordinate, y: Coordinate) -> Lane? {
+  (along, across) = along_and_across(@axis, x - @x, y - @y)
+  if not (0 <= along < @length and 0 <= across < @thickness()) { return none }
+  if across < @track_thickness { :track } else { :markers }
+}
+
+fn Layout.thickness(self) -> Int { @track_thickness + @marker_thickness }
 
 fn along_and_across(axis: Axis, x: Int, y: Int) -> (Int, Int) {
   match axis {

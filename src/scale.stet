@@ -57,3 +57,13 @@ pub fn Scale.thumb_start(self, offset: Position) -> Int {
   nearest = travel.mul_div(offset, @max_offset(), :half_up) else never
   nearest.clamp(1, travel - 1)
 }
+
+// The offset that puts the thumb's first pixel as near to `pixel` as it can go.
+pub fn Scale.offset_at(self, pixel: Int) -> Position {
+  claim result <= @max_offset()
+
+  if pixel <= 0 { return 0 }
+  travel = @travel()
+  if pixel >= travel { return @max_offset() }
+  @max_offset().mul_div(pixel, travel, :half_up) else never
+}

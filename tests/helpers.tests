@@ -1,4 +1,4 @@
-import scrollbar { Position, Rect, Scrollbar }
+import scrollbar { Coordinate, Pointer, Position, Rect, Scrollbar }
 
 pub const billion = 1_000_000_000
 
@@ -11,3 +11,5 @@ pub fn bar_of(length: Position, offset: Position = 0) -> Scrollbar {
   bar.scroll_to(offset)
   bar
 }
+
+pub fn on_track(y: Coordinate, time: Duration = 0s) -> Pointer { Pointer { x: 5, y, time } }
