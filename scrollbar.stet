@@ -7,7 +7,7 @@ pub module
 
 must only panic explicitly
 
-import ./src/drag { Drag }
+import ./src/drag { Drag, Precision }
 import ./src/layout { Layout }
 import ./src/scale { Scale }
 
@@ -25,6 +25,8 @@ pub data Options {
   min_thumb: Extent = 24,
   // How much of the bounds' right side, or bottom if the bar is horizontal, is kept for markers.
   marker_lane: Extent = 6,
+  // A precision drag gets ten times slower for each such distance to the side of the bounds.
+  precision_step: Extent = 32,
 }
 
 // Where the pointer was at an event, in the same coordinates as the bounds.
@@ -33,6 +35,8 @@ pub data Pointer {
   y: Coordinate,
   // The time since any fixed moment, such as the start of the program.
   time: Duration,
+  // Whether the user is asking for a precision drag, for example by holding Shift.
+  is_precise: Bool = false,
 }
 
 // What's at a point.
@@ -179,10 +183,18 @@ pub fn Scrollbar.press(edit self, pointer: Pointer) {
 // The pointer moved.
 pub fn Scrollbar.move(edit self, pointer: Pointer) {
   coordinate = @layout.coordinate(pointer.x, pointer.y)
+  precision = @precision_at(pointer)
   match edit @gesture {
     :idle => {}
-    :dragging(held) => @offset = held.move(@scale, @offset, coordinate)
+    :dragging(held) => @offset = held.move(@scale, @offset, coordinate, precision)
   }
+}
+
+// No single speed would do: in a billion lines, a tenth of the usual one still skips over 100,000
+// lines a pixel, and one line a pixel gets nowhere. So the user chooses by moving aside.
+fn Scrollbar.precision_at(self, pointer: Pointer) -> Precision {
+  if not pointer.is_precise { return 0 }
+  1 + @layout.distance_aside(pointer.x, pointer.y) / @options.precision_step
 }
 
 // The button came up.

@@ -71,6 +71,14 @@ pub fn Layout.lane_at(self, x: Coordinate, y: Coordinate) -> Lane? {
   if across < @track_thickness { :track } else { :markers }
 }
 
+// How many pixels to either side of the bounds a point is, or 0 if it's in line with them.
+pub fn Layout.distance_aside(self, x: Coordinate, y: Coordinate) -> Int {
+  claim result >= 0
+
+  (_, across) = along_and_across(@axis, x - @x, y - @y)
+  if across < 0 { -across } else { max(across - @thickness() + 1, 0) }
+}
+
 fn Layout.thickness(self) -> Int { @track_thickness + @marker_thickness }
 
 fn along_and_across(axis: Axis, x: Int, y: Int) -> (Int, Int) {

@@ -13,3 +13,7 @@ pub fn bar_of(length: Position, offset: Position = 0) -> Scrollbar {
 }
 
 pub fn on_track(y: Coordinate, time: Duration = 0s) -> Pointer { Pointer { x: 5, y, time } }
+
+pub fn precisely(y: Coordinate, x: Coordinate = 5) -> Pointer {
+  Pointer { x, y, time: 0s, is_precise: true }
+}
