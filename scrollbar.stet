@@ -144,8 +144,8 @@ fn Scrollbar.update(edit self, new_layout: Layout, new_scale: Scale, offset: Pos
   require new_scale.track == new_layout.length and new_scale.min_thumb == @options.min_thumb
   require offset <= new_scale.max_offset()
 
-  if @gesture is :dragging(held) and (new_scale != @scale or offset != @offset) {
-    @gesture = :dragging(Drag(held.pixel, offset))
+  if edit @gesture is :dragging(held) and (new_scale != @scale or offset != @offset) {
+    held.carry_over(@scale, @offset, offset)
   }
 
   @layout = new_layout

@@ -5,7 +5,7 @@
 // grabbed, out of the millions that may share it.
 
 import ./layout { Coordinate }
-import ./scale { Position, Scale }
+import ./scale { Position, Scale, most_pixels }
 
 // How many times the drag is slowed by `slowdown`. An ordinary drag's is 0.
 pub type Precision = Int where it >= 0
@@ -41,8 +41,43 @@ pub fn Drag.move(
 
   // The new speed applies to this move alone, or else the content would jump.
   if precision != @precision { self = Drag { ..Drag(@pixel, offset), precision } }
+  is_forward = pixel > @pixel
   @pixel = pixel
-  @offset_under_pointer(scale)
+
+  // After a change of scale, the pointer may be ahead of the thumb. The thumb waits for it to come
+  // back, and doesn't run against it.
+  wanted = @offset_under_pointer(scale)
+  if is_forward { max(wanted, offset) } else { min(wanted, offset) }
+}
+
+// Moves the anchor to `new_offset`, after a change that the pointer didn't make. `scale` and
+// `offset` are from before the change.
+//
+// The new anchor is the pixel that stood for `offset`, and not the pointer's. That keeps any
+// movement that hasn't scrolled yet, so a slow drag doesn't stall in content that grows every
+// frame.
+pub fn Drag.carry_over(edit self, scale: Scale, offset: Position, new_offset: Position) {
+  require offset <= scale.max_offset() and @anchor_offset <= scale.max_offset()
+
+  claim @anchor_offset == new_offset and @pixel == old @pixel
+
+  pixel = @anchor_pixel + @distance_to(scale, offset)
+  @anchor_pixel = Int(pixel.clamp(-most_pixels - 1, most_pixels))  // No pointer can go further.
+  @anchor_offset = new_offset
+}
+
+// How far from the anchor the pointer has to be to scroll to an offset.
+fn Drag.distance_to(self, scale: Scale, offset: Position) -> i128 {
+  require offset <= scale.max_offset() and @anchor_offset <= scale.max_offset()
+
+  if offset == @anchor_offset { return 0 }
+  if @precision == 0 {
+    return scale.thumb_start(offset) - scale.thumb_start(@anchor_offset)
+  }
+
+  // Positions were rounded toward the anchor, so pixels are rounded away from it.
+  stretched = i128(offset - @anchor_offset) * stretched_travel(scale, @precision)
+  stretched.div_round(scale.max_offset(), :up) else never
 }
 
 fn Drag.offset_under_pointer(self, scale: Scale) -> Position {

@@ -1,0 +1,67 @@
+import scrollbar { Rect }
+import ./helpers { bar_of, billion, bounds, on_track, precisely }
+
+test "a thumb that's held still keeps its offset as the content grows and the bar moves" {
+  var bar = bar_of(billion, offset: 500_000_123)
+  bar.press(on_track(300))
+  bar.set_content(2 * billion, 50)
+  bar.set_bounds(Rect { ..bounds, y: 40, height: 900 })
+  bar.release(on_track(300))
+  expect bar.offset == 500_000_123
+}
+
+test "after growth, a drag carries on from the thumb, and can reach the new end" {
+  var bar = bar_of(billion)
+  bar.press(on_track(0))
+  bar.move(on_track(288))
+  bar.set_content(2 * billion, 50)
+  expect bar.thumb().y == 144
+  bar.move(on_track(289))
+  expect bar.thumb().y == 145
+  bar.move(on_track(720))
+  expect bar.offset == 2 * billion - 50
+}
+
+test "a slow drag keeps its speed in content that grows at every event" {
+  var bar = bar_of(2000)  // With precision, a position is about 3 pixels.
+  bar.press(on_track(0))
+  for y in 1..=60 {
+    bar.set_content(2000 + y, 50)
+    bar.move(precisely(y))
+  }
+
+  expect bar.offset == 20
+}
+
+test "a pointer beyond the end doesn't chase new content while it's on its way back" {
+  var bar = bar_of(billion)
+  bar.press(on_track(0))
+  bar.move(on_track(700))
+  bar.set_content(billion + 1000, 50)
+  bar.move(on_track(699))
+  expect bar.offset == billion - 50
+  bar.move(on_track(700))
+  expect bar.offset == billion + 950
+}
+
+test "repeating the same sizes and offset every frame doesn't disturb a drag" {
+  var bar = bar_of(billion, offset: 500_000_123)
+  bar.press(on_track(300))
+  for y in [310, 350, 300] {
+    bar.set_content(billion, 50)
+    bar.set_bounds(bounds)
+    bar.scroll_to(bar.offset)
+    bar.move(on_track(y))
+  }
+
+  expect bar.offset == 500_000_123
+}
+
+test "the content can vanish in the middle of a drag" {
+  var bar = bar_of(billion, offset: 500_000_123)
+  bar.press(on_track(300))
+  bar.move(precisely(310))
+  bar.set_content(0, 50)
+  bar.move(each(on_track(320), precisely(320)))
+  expect bar.offset == 0
+}
