@@ -9,12 +9,14 @@ must only panic explicitly
 
 import ./src/drag { Drag, Precision }
 import ./src/layout { Layout }
+import ./src/paging { Direction, Paging, page_toward }
 import ./src/scale { Scale }
 
 pub type Axis = layout.Axis
 pub type BadBounds = layout.BadBounds
 pub type Coordinate = layout.Coordinate
 pub type Extent = scale.Extent
+pub type Interval = paging.Interval
 pub type Position = scale.Position
 pub type Rect = layout.Rect
 
@@ -27,6 +29,9 @@ pub data Options {
   marker_lane: Extent = 6,
   // A precision drag gets ten times slower for each such distance to the side of the bounds.
   precision_step: Extent = 32,
+  // How long a press on the track is held before it starts to repeat.
+  repeat_delay: Interval = 400ms,
+  repeat_interval: Interval = 50ms,
 }
 
 // Where the pointer was at an event, in the same coordinates as the bounds.
@@ -42,7 +47,7 @@ pub data Pointer {
 // What's at a point.
 pub type Hit = nothing | thumb | before_thumb | after_thumb
 
-type Gesture = idle | dragging(Drag)
+type Gesture = idle | dragging(Drag) | paging(Paging)
 
 pub type Scrollbar {
   options: Options,
@@ -176,16 +181,40 @@ pub fn Scrollbar.press(edit self, pointer: Pointer) {
   @gesture = :idle
   match @hit(pointer.x, pointer.y) {
     :thumb => @gesture = :dragging(Drag(coordinate, @offset))
-    :nothing | :before_thumb | :after_thumb => {}
+    :before_thumb => @start_paging(:backward, coordinate, pointer.time)
+    :after_thumb => @start_paging(:forward, coordinate, pointer.time)
+    :nothing => {}
+  }
+}
+
+fn Scrollbar.start_paging(edit self, direction: Direction, pointer: Coordinate, now: Duration) {
+  @offset = page_toward(@scale, @offset, direction, @layout.track_pixel(pointer), most: 1)
+  @gesture = :paging(Paging { direction, pointer, next_repeat: now + @options.repeat_delay })
+}
+
+// When `tick` should next be called, or none if no timer is needed.
+pub fn Scrollbar.next_tick(self) -> Duration? {
+  if @gesture is :paging(held) { held.next_repeat } else { none }
+}
+
+// Time has passed. This turns all the pages that are due, so it may be called at any rate.
+pub fn Scrollbar.tick(edit self, now: Duration) {
+  if edit @gesture is :paging(held) {
+    repeats = held.take_repeats(now, @options.repeat_interval)
+    pixel = @layout.track_pixel(held.pointer)
+    @offset = page_toward(@scale, @offset, held.direction, pixel, repeats)
   }
 }
 
 // The pointer moved.
 pub fn Scrollbar.move(edit self, pointer: Pointer) {
+  @tick(pointer.time)  // Pages that were due before the move stop where the pointer was then.
+
   coordinate = @layout.coordinate(pointer.x, pointer.y)
   precision = @precision_at(pointer)
   match edit @gesture {
     :idle => {}
+    :paging(held) => held.pointer = coordinate
     :dragging(held) => @offset = held.move(@scale, @offset, coordinate, precision)
   }
 }

@@ -54,8 +54,7 @@ pub fn Scale.thumb_start(self, offset: Position) -> Int {
   if offset == @max_offset() { return travel }
 
   // Millions of offsets may round to an end, which is kept for the one that's really there.
-  nearest = travel.mul_div(offset, @max_offset(), :half_up) else never
-  nearest.clamp(1, travel - 1)
+  share_of(travel, offset, @max_offset()).clamp(1, travel - 1)
 }
 
 // The offset that puts the thumb's first pixel as near to `pixel` as it can go.
@@ -65,5 +64,44 @@ pub fn Scale.offset_at(self, pixel: Int) -> Position {
   if pixel <= 0 { return 0 }
   travel = @travel()
   if pixel >= travel { return @max_offset() }
-  @max_offset().mul_div(pixel, travel, :half_up) else never
+  share_of(@max_offset(), pixel, travel)
+}
+
+// The nearest whole number to `amount * part / whole`, however large the product is.
+fn share_of(amount: Position, part: Position, whole: Page) -> Position {
+  require part <= whole
+
+  claim result <= amount
+  claim -whole < 2 * (result * whole - amount * part) <= whole
+
+  amount.mul_div(part, whole, :half_up) else never
+}
+
+// A page moves the thumb by no more than its own length, so it can't jump over the pointer.
+pub proof fn page_leaves_no_gap(scale: Scale, near: Position, far: Position) {
+  require near <= far <= scale.max_offset() and far - near <= scale.page
+
+  claim scale.thumb_start(far) <= scale.thumb_start(near) + scale.thumb_length()
+
+  thumb = scale.thumb_length()
+  travel = scale.travel()
+  if travel > 2 {
+    prove scale.track * scale.page <= thumb * scale.length
+    prove travel * scale.page <= thumb * scale.max_offset()
+    mul_monotonic(far - near, scale.page, travel)
+    rounding_keeps_gap(travel, near, far, scale.max_offset(), thumb)
+  }
+}
+
+// Two shares that are at most a whole number apart are no further apart once they're rounded.
+proof fn rounding_keeps_gap(
+  amount: Position,
+  low: Position,
+  high: Position,
+  whole: Page,
+  gap: Position,
+) {
+  require low <= high <= whole and amount * (high - low) <= gap * whole
+
+  claim share_of(amount, high, whole) <= share_of(amount, low, whole) + gap
 }

@@ -1,0 +1,62 @@
+import scrollbar { Options, Scrollbar }
+import ./helpers { bar_of, billion, bounds, on_track }
+
+test "a press turns one page, and repeats after a delay" {
+  (y, page) = each((500, 50), (100, -50))
+  var bar = bar_of(billion, offset: 500_000_000)
+  bar.press(on_track(y, 1s))
+  bar.tick(1399ms)
+  expect bar.offset == 500_000_000 + page and bar.next_tick() == 1400ms
+  bar.tick(1400ms)
+  expect bar.offset == 500_000_000 + 2 * page and bar.next_tick() == 1450ms
+  bar.release(on_track(y, 1549ms))
+  bar.tick(9s)
+  expect bar.offset == 500_000_000 + 4 * page and bar.next_tick() is none
+}
+
+// In these, the thumb is 30 pixels long, and each page moves it by as much.
+
+test "paging stops as soon as the thumb is under the pointer" {
+  (start, y, stop) = each((0, 299, 450), (0, 300, 500), (950, 299, 450), (950, 300, 500))
+  var bar = bar_of(1000, start)
+  bar.press(on_track(y))
+  bar.tick(1h)
+  expect bar.offset == stop and bar.hit(5, y) is :thumb
+}
+
+test "it follows a pointer that moves on, at its usual pace, and never turns back" {
+  var bar = bar_of(1000)
+  bar.press(on_track(100))
+  bar.move(on_track(400, 10s))
+  expect bar.offset == 150
+  bar.move(on_track(0, 10.1s))
+  expect bar.offset == 250
+  bar.move(on_track(9000, 20s))
+  expect bar.offset == 250
+  bar.tick(30s)
+  expect bar.offset == 950
+}
+
+test "it starts again if growth takes the thumb away from the pointer" {
+  var bar = bar_of(1000)
+  bar.press(on_track(300))
+  bar.tick(10s)
+  bar.set_content(2000, 50)
+  expect bar.hit(5, 300) is :after_thumb
+  bar.tick(20s)
+  expect bar.hit(5, 300) is :thumb
+}
+
+test "time that goes backward turns no pages" {
+  var bar = bar_of(1000)
+  bar.press(on_track(500, 10s))
+  for now in [10.4s, 3s, 10.4s] { bar.tick(now) }
+  expect bar.offset == 100
+}
+
+test "one tick catches up on trillions of pages" {
+  var bar = Scrollbar(bounds, Int.max_value(), 50, Options { repeat_interval: 1us })
+  bar.press(on_track(300))
+  bar.tick(Duration.from_seconds(Int.max_value()))
+  expect bar.thumb().y == 277
+}
