@@ -9,14 +9,17 @@ must only panic explicitly
 
 import ./src/drag { Drag, Precision }
 import ./src/layout { Layout }
+import ./src/markers { Markers, are_apart, stands_for_members }
 import ./src/paging { Direction, Paging, page_toward }
 import ./src/scale { Scale }
 
 pub type Axis = layout.Axis
 pub type BadBounds = layout.BadBounds
+pub type Cluster = markers.Cluster
 pub type Coordinate = layout.Coordinate
 pub type Extent = scale.Extent
 pub type Interval = paging.Interval
+pub type Marker = markers.Marker
 pub type Position = scale.Position
 pub type Rect = layout.Rect
 
@@ -27,6 +30,8 @@ pub data Options {
   min_thumb: Extent = 24,
   // How much of the bounds' right side, or bottom if the bar is horizontal, is kept for markers.
   marker_lane: Extent = 6,
+  // How far along the lane a press can miss a cluster by, and still hit it.
+  marker_reach: Size = 3,
   // A precision drag gets ten times slower for each such distance to the side of the bounds.
   precision_step: Extent = 32,
   // How long a press on the track is held before it starts to repeat.
@@ -45,7 +50,7 @@ pub data Pointer {
 }
 
 // What's at a point.
-pub type Hit = nothing | thumb | before_thumb | after_thumb
+pub type Hit = nothing | thumb | before_thumb | after_thumb | cluster(Cluster)
 
 type Gesture = idle | dragging(Drag) | paging(Paging)
 
@@ -53,6 +58,7 @@ pub type Scrollbar {
   options: Options,
   layout: Layout,
   scale: Scale,
+  markers: Markers = Markers(),
   gesture: Gesture = :idle,
   // The first position that's in view.
   pub readonly offset: Position = 0,
@@ -125,6 +131,13 @@ pub fn Scrollbar.scroll_by(edit self, distance: Int) {
   @scroll_to(@scale.nearest_offset(i128(@offset) + distance))
 }
 
+// Scrolls a position to the middle of the view, or as near to it as the ends allow.
+pub fn Scrollbar.center_on(edit self, position: Position) {
+  claim if position < @scale.length { @offset <= position < @offset + @scale.page }
+
+  @scroll_to(position - @scale.page / 2)
+}
+
 // Tells the scrollbar that the content or the view has changed size. The offset stays as it is,
 // unless that would be beyond the new end.
 pub fn Scrollbar.set_content(edit self, length: Position, visible: Position) {
@@ -158,6 +171,26 @@ fn Scrollbar.update(edit self, new_layout: Layout, new_scale: Scale, offset: Pos
   @offset = offset
 }
 
+// Adds markers, in any order. One large batch is quicker than many small ones that are out of
+// order.
+pub fn Scrollbar.add_markers(edit self, batch: [Marker]) {
+  claim is_permutation(@markers.in_order, old @markers.in_order + batch)
+
+  @markers.add(batch)
+}
+
+// Removes the markers for which `keep` returns false.
+pub fn Scrollbar.retain_markers(edit self, keep: pure fn(Marker) -> Bool) { @markers.retain(keep) }
+
+// The clusters to draw, from the start of the track to its end.
+pub fn Scrollbar.clusters(self) -> List<Cluster> {
+  claim result.flat_map(cluster => cluster.members) == @markers.in_order
+  claim every cluster in result { stands_for_members(cluster, @scale, @layout) }
+  claim are_apart(result, @layout)
+
+  @markers.clusters(@scale, @layout)
+}
+
 // What a press at this point would land on. Use it for cursors and tooltips.
 pub fn Scrollbar.hit(self, x: Coordinate, y: Coordinate) -> Hit {
   lane = @layout.lane_at(x, y) else return :nothing
@@ -167,7 +200,10 @@ pub fn Scrollbar.hit(self, x: Coordinate, y: Coordinate) -> Hit {
     :track if pixel < start => :before_thumb
     :track if pixel < start + @scale.thumb_length() => :thumb
     :track => :after_thumb
-    :markers => :nothing
+    :markers => {
+      near = @markers.cluster_near(pixel, @options.marker_reach, @scale, @layout)
+      :cluster(near else return :nothing)
+    }
   }
 }
 
@@ -183,6 +219,7 @@ pub fn Scrollbar.press(edit self, pointer: Pointer) {
     :thumb => @gesture = :dragging(Drag(coordinate, @offset))
     :before_thumb => @start_paging(:backward, coordinate, pointer.time)
     :after_thumb => @start_paging(:forward, coordinate, pointer.time)
+    :cluster(cluster) => @center_on(cluster.shown.position)
     :nothing => {}
   }
 }

@@ -56,6 +56,26 @@ pub fn Layout.track_rect(self, start: Coordinate, length: Extent) -> Rect {
   }
 }
 
+// The rectangle of one pixel of the marker lane.
+pub fn Layout.marker_rect(self, pixel: Coordinate) -> Rect {
+  claim @along(result) == (pixel, 1)
+
+  match @axis {
+    :vertical => Rect {
+      x: @x + @track_thickness,
+      y: @y + pixel,
+      width: @marker_thickness,
+      height: 1,
+    }
+    :horizontal => Rect {
+      x: @x + pixel,
+      y: @y + @track_thickness,
+      width: 1,
+      height: @marker_thickness,
+    }
+  }
+}
+
 // Whichever of a point's coordinates runs along the track.
 pub fn Layout.coordinate(self, x: Coordinate, y: Coordinate) -> Coordinate {
   if @axis is :vertical { y } else { x }

@@ -67,6 +67,20 @@ pub fn Scale.offset_at(self, pixel: Int) -> Position {
   share_of(@max_offset(), pixel, travel)
 }
 
+// The pixel that a marker is drawn on. One that's beyond the content waits on the last pixel, since
+// it may have arrived ahead of its text.
+pub fn Scale.marker_pixel(self, position: Position) -> Int {
+  claim 0 <= result < @track
+  claim if position < @length {
+    result * @length <= position * @track < (result + 1) * @length
+  } else {
+    result == @track - 1
+  }
+
+  if position >= @length { return @track - 1 }
+  @track.mul_div(position, @length, :floor) else never
+}
+
 // The nearest whole number to `amount * part / whole`, however large the product is.
 fn share_of(amount: Position, part: Position, whole: Page) -> Position {
   require part <= whole
