@@ -66,6 +66,7 @@ pub type Scrollbar {
   claim @offset <= @scale.max_offset()
   claim if @gesture is :dragging(held) { held.anchor_offset <= @scale.max_offset() }
   claim @scale.track == @layout.length and @scale.min_thumb == @options.min_thumb
+  claim every pub method except [add_markers, retain_markers] { identical(@markers, old @markers) }
 
 // Makes a scrollbar at the start of content that has `length` positions, of which `visible` fit in
 // the view. A view that's too small for a whole position counts as showing one.
@@ -193,6 +194,8 @@ pub fn Scrollbar.clusters(self) -> List<Cluster> {
 
 // What a press at this point would land on. Use it for cursors and tooltips.
 pub fn Scrollbar.hit(self, x: Coordinate, y: Coordinate) -> Hit {
+  claim (result is :thumb) == @thumb().contains(x, y)
+
   lane = @layout.lane_at(x, y) else return :nothing
   pixel = @layout.track_pixel(@layout.coordinate(x, y))
   start = @scale.thumb_start(@offset)
@@ -213,6 +216,13 @@ pub fn Scrollbar.is_held(self) -> Bool { @gesture is not :idle }
 
 // The button went down. This replaces any earlier press whose release was lost.
 pub fn Scrollbar.press(edit self, pointer: Pointer) {
+  spec at = (old @layout).coordinate(pointer.x, pointer.y)
+
+  claim if @gesture is :dragging(held) { held.pixel == at }
+  claim if (old self).hit(pointer.x, pointer.y) is :before_thumb | :after_thumb {
+    @gesture is :paging(held) and held.pointer == at and stopped_at(at, old self, self)
+  }
+
   coordinate = @layout.coordinate(pointer.x, pointer.y)
   @gesture = :idle
   match @hit(pointer.x, pointer.y) {
@@ -236,6 +246,12 @@ pub fn Scrollbar.next_tick(self) -> Duration? {
 
 // Time has passed. This turns all the pages that are due, so it may be called at any rate.
 pub fn Scrollbar.tick(edit self, now: Duration) {
+  claim if old @gesture is :paging(held) {
+    stopped_at(held.pointer, old self, self)
+  } else {
+    identical(self, old self)
+  }
+
   if edit @gesture is :paging(held) {
     repeats = held.take_repeats(now, @options.repeat_interval)
     pixel = @layout.track_pixel(held.pointer)
@@ -245,6 +261,16 @@ pub fn Scrollbar.tick(edit self, now: Duration) {
 
 // The pointer moved.
 pub fn Scrollbar.move(edit self, pointer: Pointer) {
+  spec to = (old @layout).coordinate(pointer.x, pointer.y)
+
+  // A drag only scrolls the way that the pointer went, whatever has happened since the last move.
+  claim if old @gesture is :dragging(held) {
+    (to > held.pixel or @offset <= old @offset) and (to < held.pixel or @offset >= old @offset)
+  }
+
+  claim if @gesture is :dragging(held) { held.pixel == to }
+  claim if old @gesture is :paging(held) { stopped_at(held.pointer, old self, self) }
+
   @tick(pointer.time)  // Pages that were due before the move stop where the pointer was then.
 
   coordinate = @layout.coordinate(pointer.x, pointer.y)
@@ -271,3 +297,16 @@ pub fn Scrollbar.release(edit self, pointer: Pointer) {
 
 // Ends a press that won't be released, as when the window loses focus. The offset stays as it is.
 pub fn Scrollbar.cancel(edit self) { @gesture = :idle }
+
+// The thumb didn't go by the pointer, and nothing scrolled if the thumb was already under it.
+spec fn stopped_at(pointer: Coordinate, before: Scrollbar, after: Scrollbar) -> Bool {
+  was = before.side_of_thumb(pointer)
+  if was == 0 { after.offset == before.offset } else { after.side_of_thumb(pointer) != -was }
+}
+
+// This is -1 if the pointer is before the thumb's rectangle, 0 if it's on it, and 1 if it's after.
+spec fn Scrollbar.side_of_thumb(self, pointer: Coordinate) -> Int {
+  (start, length) = @layout.along(@thumb())
+  pixel = @layout.track_pixel(pointer)
+  if pixel < start { -1 } else if pixel < start + length { 0 } else { 1 }
+}

@@ -12,6 +12,9 @@ pub type Precision = Int where it >= 0
 
 const slowdown = 10
 
+// The pixels from one coordinate to another.
+type Distance = Int where -2 * most_pixels - 1 <= it <= 2 * most_pixels + 1
+
 // Pixels are screen coordinates here, so that moving the scrollbar doesn't count as a drag.
 pub type Drag {
   anchor_pixel: Coordinate,
@@ -87,12 +90,33 @@ fn Drag.offset_under_pointer(self, scale: Scale) -> Position {
 
   distance = @pixel - @anchor_pixel
   if distance == 0 or scale.max_offset() == 0 { return @anchor_offset }
-  if @precision == 0 {
-    return scale.offset_at(scale.thumb_start(@anchor_offset) + distance)
-  }
+  if @precision == 0 { return dragged(scale, @anchor_offset, distance) }
+  dragged_precisely(scale, @anchor_offset, distance, @precision)
+}
 
-  positions = i128(distance) * scale.max_offset() / stretched_travel(scale, @precision)
-  scale.nearest_offset(@anchor_offset + positions)
+fn dragged(scale: Scale, offset: Position, distance: Distance) -> Position {
+  require offset <= scale.max_offset()
+
+  scale.offset_at(scale.thumb_start(offset) + distance)
+}
+
+fn dragged_precisely(
+  scale: Scale,
+  offset: Position,
+  distance: Distance,
+  precision: Precision,
+) -> Position {
+  require offset <= scale.max_offset() and scale.max_offset() > 0
+
+  claim result <= scale.max_offset()
+  claim if distance > 0 { offset <= result <= dragged(scale, offset, distance) }
+  claim if distance < 0 { dragged(scale, offset, distance) <= result <= offset }
+
+  pixels = stretched_travel(scale, precision)
+  positions = i128(distance.abs()) * scale.max_offset() / pixels
+  proof mul_monotonic(slowdown * scale.travel(), pixels, positions)
+  proof drag_covers(scale, offset, distance, positions)
+  scale.nearest_offset(if distance > 0 { offset + positions } else { offset - positions })
 }
 
 // How many pixels a precision drag takes to cross the content. After the first slowdown, it stops
@@ -110,4 +134,37 @@ fn stretched_travel(scale: Scale, precision: Precision) -> Int {
   }
 
   pixels
+}
+
+// The thumb is drawn up to half a pixel from its exact place, so an ordinary drag covers at least
+// half of what its distance stands for, unless it gets to an end.
+proof fn drag_covers(scale: Scale, offset: Position, distance: Distance, positions: Int) {
+  require offset <= scale.max_offset() and scale.max_offset() > 0
+  require 0 <= positions and 2 * positions * scale.travel() <= distance.abs() * scale.max_offset()
+
+  claim if distance > 0 {
+    dragged(scale, offset, distance) >= min(offset + positions, scale.max_offset())
+  }
+
+  claim if distance < 0 {
+    dragged(scale, offset, distance) <= max(offset - positions, 0)
+  }
+
+  last = scale.max_offset()
+  travel = scale.travel()
+  start = scale.thumb_start(offset)
+  end = dragged(scale, offset, distance)
+  if distance > 0 and start + distance < travel {
+    prove 2 * travel * offset <= 2 * start * last + last
+    prove last <= distance * last
+    prove 2 * end * travel > 2 * last * (start + distance) - travel
+    prove (offset + positions) * travel < (end + 1) * travel
+  }
+
+  if distance < 0 and start + distance > 0 {
+    prove 2 * travel * offset >= 2 * start * last - last
+    prove last <= -distance * last
+    prove 2 * end * travel <= 2 * last * (start + distance) + travel
+    prove (offset - positions) * travel > (end - 1) * travel
+  }
 }

@@ -10,6 +10,10 @@ pub type Lane = track | markers
 pub type Coordinate = Int where -most_pixels - 1 <= it <= most_pixels
 pub data Rect { x: Int, y: Int, width: Int, height: Int }
 
+pub spec fn Rect.contains(self, x: Int, y: Int) -> Bool {
+  @x <= x < @x + @width and @y <= y < @y + @height
+}
+
 pub type BadBounds = too_short | too_thin | out_of_range
 
 pub BadBounds is Shown {
