@@ -1,0 +1,161 @@
+// Compares the scrollbar with slow, plain readings of its rules.
+
+import scrollbar { Coordinate, Marker, Options, Pointer, Position, Rect, Scrollbar }
+import ./helpers { bounds, on_track }
+
+// Small numbers make ties and shared pixels common.
+type Small = Int where 0 <= it <= 40
+
+fn short_bar(track: Int, length: Position, visible: Position, min_thumb: Int = 1) -> Scrollbar {
+  Scrollbar(Rect { ..bounds, height: track }, length, visible, Options { min_thumb })
+}
+
+test "on every small bar, a held press stops where turning pages by hand would" {
+  page = each(1, 2, 7)
+  var bar = short_bar(each(4, 5, 9, 16), each(0..30), page, each(1, 3))
+  for start in 0..=bar.max_offset() {
+    for y in 0..bar.track().height {
+      bar.scroll_to(start)
+      var by_hand = copy bar
+      step = if y < bar.thumb().y { -page } else { page }
+      for _ in 0..30 {
+        if by_hand.hit(5, y) is not :thumb { by_hand.scroll_by(step) }
+      }
+
+      bar.press(on_track(y))
+      bar.release(on_track(y, 1h))
+      expect bar.offset == by_hand.offset and bar.hit(5, y) is :thumb
+    }
+  }
+}
+
+test "how often the caller ticks makes no difference" (length: u16, gaps: List<u8>) {
+  var often = short_bar(600, length, 7), now = 0s
+  often.press(on_track(400))
+  var once = copy often
+  for gap in gaps {
+    now += Duration.from_ms(gap)
+    often.tick(now)
+  }
+
+  once.tick(now)
+  expect often.offset == once.offset and often.next_tick() == once.next_tick()
+}
+
+test "a marker that's in view is drawn beside the thumb" {
+  length = each(1..40)
+  visible = each(1, 6)
+  var bar = short_bar(each(4, 9, 50), length, visible, each(1, 5))
+  bar.add_markers(List.filled_by(length, position => Marker { position }))
+  for offset in 0..=bar.max_offset() {
+    bar.scroll_to(offset)
+    thumb = bar.thumb()
+
+    // With nearly everything in view, the thumb gives up two pixels so that it can leave the ends.
+    slack = if thumb.height == bar.track().height - 2 { 2 } else { 1 }
+    for cluster in bar.clusters() {
+      if cluster.members.any(member => offset <= member.position < offset + visible) {
+        expect thumb.y - slack <= cluster.rect.y < thumb.y + thumb.height + slack
+      }
+    }
+  }
+}
+
+type MarkerStep = add(List<(Small, Small)>) | remove(Small) | set_length(Small) | set_track(Small)
+
+test "clusters and hits agree with a plain list of markers" (steps: List<MarkerStep>) {
+  var length = 40, track = 12, next_id = 0
+  var bar = short_bar(track, length, 3), model = List<Marker>()
+  for step in steps {
+    match step {
+      :add(pairs) => {
+        batch = List.filled_by(pairs.size, i => Marker {
+          position: pairs[i].0,
+          priority: pairs[i].1 % 3,
+          id: next_id + i,
+        })
+
+        next_id += batch.size
+        bar.add_markers(batch)
+        model.extend(batch)
+      }
+      :remove(id) => {
+        bar.retain_markers(marker => marker.id != id)
+        model.retain(marker => marker.id != id)
+      }
+      :set_length(new_length) => length = new_length
+      :set_track(extra) => track = 4 + extra
+    }
+
+    bar.set_content(length, 3)
+    bar.set_bounds(Rect { ..bounds, height: track })
+    expected = plain_clusters(model, length, track)
+    expect bar.clusters().map(cluster => PlainCluster {
+      y: cluster.rect.y,
+      shown: cluster.shown,
+      members: cluster.members,
+    }) == expected
+
+    for y in 0..track {
+      in_reach = expected.filter(cluster => (cluster.y - y).abs() <= 3)
+      nearest = in_reach.min_by(cluster => ((cluster.y - y).abs(), -cluster.shown.priority))
+      match bar.hit(12, y) {
+        :cluster(found) => expect nearest is some(wanted) and found.members == wanted.members
+        else => expect nearest is none
+      }
+    }
+  }
+}
+
+data PlainCluster { y: Int, shown: Marker, members: List<Marker> }
+
+fn plain_clusters(markers: [Marker], length: Int, track: Int) -> List<PlainCluster> {
+  var rows = List.filled(track, List<Marker>())
+  for marker in markers.sorted_by(marker => (marker.position, marker.id)) {
+    y = if marker.position < length { marker.position * track / length } else { track - 1 }
+    rows[y].push(marker)
+  }
+
+  var clusters = List<PlainCluster>()
+  for y, members in rows {
+    shown =
+      members.first_where(one => members.all(other => other.priority <= one.priority)) else continue
+    clusters.push(PlainCluster { y, shown, members })
+  }
+
+  clusters
+}
+
+type Step =
+  | press(Small)
+  | move(Small, Bool)
+  | fling(Pointer)
+  | release
+  | tick(Duration)
+  | scroll(Int)
+  | set_content(Position, Position)
+  | set_bounds(Coordinate, Small)
+
+test "the thumb tells the truth after any events, at any size" (
+  length: Position,
+  steps: List<Step>,
+) {
+  var bar = short_bar(40, length, 3, min_thumb: 12)
+  for step in steps {
+    match step {
+      :press(y) => bar.press(on_track(y))
+      :move(y, is_precise) => bar.move(Pointer { ..on_track(y), is_precise })
+      :fling(pointer) => bar.move(pointer)
+      :release => bar.release(on_track(20))
+      :tick(now) => bar.tick(now)
+      :scroll(distance) => bar.scroll_by(distance)
+      :set_content(new_length, visible) => bar.set_content(new_length, visible)
+      :set_bounds(y, extra) => bar.set_bounds(Rect { ..bounds, y, height: 4 + extra })
+    }
+
+    (thumb, track) = (bar.thumb(), bar.track())
+    expect bar.offset <= bar.max_offset()
+    expect (thumb.y == track.y) == (bar.offset == 0)
+    expect (thumb.y + thumb.height == track.y + track.height) == (bar.offset == bar.max_offset())
+  }
+}
