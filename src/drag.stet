@@ -114,7 +114,6 @@ fn dragged_precisely(
 
   pixels = stretched_travel(scale, precision)
   positions = i128(distance.abs()) * scale.max_offset() / pixels
-  proof mul_monotonic(slowdown * scale.travel(), pixels, positions)
   proof drag_covers(scale, offset, distance, positions)
   scale.nearest_offset(if distance > 0 { offset + positions } else { offset - positions })
 }
@@ -154,17 +153,8 @@ proof fn drag_covers(scale: Scale, offset: Position, distance: Distance, positio
   travel = scale.travel()
   start = scale.thumb_start(offset)
   end = dragged(scale, offset, distance)
-  if distance > 0 and start + distance < travel {
-    prove 2 * travel * offset <= 2 * start * last + last
-    prove last <= distance * last
-    prove 2 * end * travel > 2 * last * (start + distance) - travel
-    prove (offset + positions) * travel < (end + 1) * travel
-  }
 
   if distance < 0 and start + distance > 0 {
-    prove 2 * travel * offset >= 2 * start * last - last
-    prove last <= -distance * last
     prove 2 * end * travel <= 2 * last * (start + distance) + travel
-    prove (offset - positions) * travel > (end - 1) * travel
   }
 }

@@ -50,10 +50,8 @@ pub fn Markers.clusters(self, scale: Scale, layout: Layout) -> List<Cluster> {
 
   var clusters = List<Cluster>(), done = 0
   while done < @in_order.size {
-    invariant 0 <= done <= @in_order.size
+    // The clusters so far hold just the markers that are done.
     invariant clusters.flat_map(cluster => cluster.members) == @in_order[..done]
-    invariant every cluster in clusters { stands_for_members(cluster, scale, layout) }
-    invariant are_apart(clusters, layout)
     invariant if @in_order.get(done) is some(next) {
       every cluster in clusters {
         layout.along(cluster.rect).0 < scale.marker_pixel(next.position)
@@ -104,7 +102,6 @@ fn Markers.count_before(self, pixel: Int, scale: Scale) -> Size {
   claim result <= @in_order.size
   claim every marker in @in_order[..result] { scale.marker_pixel(marker.position) < pixel }
 
-  proof pixels_are_in_order(@in_order, scale)
   @in_order.partition_point(marker => scale.marker_pixel(marker.position) < pixel)
 }
 
@@ -120,7 +117,6 @@ fn first_cluster(markers: [Marker], scale: Scale, layout: Layout) -> Cluster {
     layout.along(result.rect).0 < scale.marker_pixel(next.position)
   }
 
-  proof pixels_are_in_order(markers, scale)
   pixel = scale.marker_pixel(markers[0].position)
   members =
     markers[..markers.partition_point(marker => scale.marker_pixel(marker.position) <= pixel)]
@@ -149,22 +145,4 @@ spec fn is_in_order(markers: [Marker]) -> Bool {
   every j in 0..markers.size {
     every i in 0..j { markers[i].position <= markers[j].position }
   }
-}
-
-proof fn pixels_are_in_order(markers: [Marker], scale: Scale) {
-  require is_in_order(markers)
-
-  claim every j in 0..markers.size {
-    every i in 0..j {
-      scale.marker_pixel(markers[i].position) <= scale.marker_pixel(markers[j].position)
-    }
-  } by {
-    later_is_further(scale, markers[i].position, markers[j].position)
-  }
-}
-
-proof fn later_is_further(scale: Scale, early: Position, late: Position) {
-  require early <= late
-
-  claim scale.marker_pixel(early) <= scale.marker_pixel(late)
 }

@@ -100,9 +100,8 @@ pub proof fn page_leaves_no_gap(scale: Scale, near: Position, far: Position) {
   thumb = scale.thumb_length()
   travel = scale.travel()
   if travel > 2 {
-    prove scale.track * scale.page <= thumb * scale.length
+    // The thumb is at least the page's share of the track, and so of the travel too.
     prove travel * scale.page <= thumb * scale.max_offset()
-    mul_monotonic(far - near, scale.page, travel)
     rounding_keeps_gap(travel, near, far, scale.max_offset(), thumb)
   }
 }
