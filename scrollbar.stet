@@ -76,6 +76,10 @@ pub fn Scrollbar.new(
   visible: Position,
   options: Options = Options {},
 ) -> Scrollbar fails BadBounds {
+  claim if succeeds {
+    result.offset == 0 and result.max_offset() == max(length - max(visible, 1), 0)
+  }
+
   placed = Layout(bounds, options.axis, options.marker_lane)
   Scrollbar {
     options,
@@ -129,6 +133,8 @@ pub fn Scrollbar.scroll_to(edit self, offset: Int) {
 
 // Scrolls by a number of positions, as for a wheel or an arrow key, and stops at the ends.
 pub fn Scrollbar.scroll_by(edit self, distance: Int) {
+  claim @offset == max(0, min(old @offset + distance, @max_offset()))
+
   @scroll_to(@scale.nearest_offset(i128(@offset) + distance))
 }
 
@@ -181,7 +187,11 @@ pub fn Scrollbar.add_markers(edit self, batch: [Marker]) {
 }
 
 // Removes the markers for which `keep` returns false.
-pub fn Scrollbar.retain_markers(edit self, keep: pure fn(Marker) -> Bool) { @markers.retain(keep) }
+pub fn Scrollbar.retain_markers(edit self, keep: pure fn(Marker) -> Bool) {
+  claim @markers.in_order == (old @markers.in_order).filter(keep)
+
+  @markers.retain(keep)
+}
 
 // The clusters to draw, from the start of the track to its end.
 pub fn Scrollbar.clusters(self) -> List<Cluster> {
