@@ -12,3 +12,15 @@
 5. Held paging stops at the pointer.
 6. Every marker belongs to exactly one drawn cluster, which shows its most urgent member.
 7. I don't lose my place when the content grows.
+
+## Other rules
+- If all of the content is in view, the thumb fills the track. Otherwise it's at least 2 pixels shorter.
+- A visible span of 0 counts as 1.
+- Dragging back to the grab's pixel restores the exact offset, unless the speed, a size or the offset was changed in between.
+- Changing a drag's speed never makes the content jump, so the pointer may end up away from the thumb.
+- Growth during a drag moves the thumb away from the pointer, and the drag carries on from where the thumb is.
+- Paging turns whole pages, and never reverses during a press. It ignores how far aside the pointer is, and starts again if the pointer moves on or the content grows.
+- A late tick, move or release turns all the pages that were due. A time that goes backward turns none.
+- Of equally urgent markers, a cluster shows the earliest in the content, and then the first that was added.
+- A press that's equally near two clusters picks the more urgent, and then the earlier.
+- A marker beyond the content is kept, and drawn on the last pixel until the content reaches it.
