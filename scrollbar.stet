@@ -271,15 +271,8 @@ pub fn Scrollbar.tick(edit self, now: Duration) {
 
 // The pointer moved.
 pub fn Scrollbar.move(edit self, pointer: Pointer) {
-  spec to = (old @layout).coordinate(pointer.x, pointer.y)
-
-  // A drag only scrolls the way that the pointer went, whatever has happened since the last move.
-  claim if old @gesture is :dragging(held) {
-    (to > held.pixel or @offset <= old @offset) and (to < held.pixel or @offset >= old @offset)
-  }
-
-  claim if @gesture is :dragging(held) { held.pixel == to }
-  claim if old @gesture is :paging(held) { stopped_at(held.pointer, old self, self) }
+  claim obeyed(pointer, old self, self)
+  claim if @gesture is :dragging(held) { held.pixel == @layout.coordinate(pointer.x, pointer.y) }
 
   @tick(pointer.time)  // Pages that were due before the move stop where the pointer was then.
 
@@ -301,12 +294,25 @@ fn Scrollbar.precision_at(self, pointer: Pointer) -> Precision {
 
 // The button came up.
 pub fn Scrollbar.release(edit self, pointer: Pointer) {
+  claim obeyed(pointer, old self, self) and not @is_held()
+
   @move(pointer)
   @cancel()
 }
 
 // Ends a press that won't be released, as when the window loses focus. The offset stays as it is.
 pub fn Scrollbar.cancel(edit self) { @gesture = :idle }
+
+// A drag only scrolled the way that the pointer went, and paging stopped where the pointer was.
+spec fn obeyed(pointer: Pointer, before: Scrollbar, after: Scrollbar) -> Bool {
+  to = before.layout.coordinate(pointer.x, pointer.y)
+  match before.gesture {
+    :idle => after.offset == before.offset
+    :dragging(held) => (to > held.pixel or after.offset <= before.offset)
+      and (to < held.pixel or after.offset >= before.offset)
+    :paging(held) => stopped_at(held.pointer, before, after)
+  }
+}
 
 // The thumb didn't go by the pointer, and nothing scrolled if the thumb was already under it.
 spec fn stopped_at(pointer: Coordinate, before: Scrollbar, after: Scrollbar) -> Bool {
