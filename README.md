@@ -54,7 +54,7 @@ The bounds are split lengthwise into the track and a lane for markers, so the th
 
 To follow a growing log, see whether `offset == max_offset()` before `set_content`, and if it was, `scroll_to(max_offset())` after.
 
-`Scrollbar(…)` and `set_bounds` fail with `BadBounds` if the bounds are under 4 pixels long, no thicker than the lane, or beyond 32 bits. Hide the bar then. Other ranges are checked at run time, so a negative length, span or marker position panics, as does a pointer beyond 32 bits.
+`Scrollbar(…)` and `set_bounds` fail with `BadBounds` if the bounds are under 4 pixels long, no thicker than the lane, or have a size or a pixel beyond 32 bits. Hide the bar then. Other ranges are checked at run time, so a negative length, span or marker position panics, as does a pointer beyond 32 bits.
 
 With a million markers, test/large.stet measured about 0.1 s to add them, 3 ms for `clusters()`, 15 ms to add a batch at the very start, and microseconds for a hit or a move.
 

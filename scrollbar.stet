@@ -66,6 +66,12 @@ pub type Scrollbar {
   claim @offset <= @scale.max_offset()
   claim if @gesture is :dragging(held) { held.anchor_offset <= @scale.max_offset() }
   claim @scale.track == @layout.length and @scale.min_thumb == @options.min_thumb
+  claim @layout.axis == @options.axis and @layout.marker_thickness == @options.marker_lane
+  claim every pub method { @options == old @options }
+  claim every pub method except [set_bounds] { identical(@layout, old @layout) }
+  claim every pub method except [set_content] {
+    @scale.length == old @scale.length and @scale.page == old @scale.page
+  }
   claim every pub method except [add_markers, retain_markers] { identical(@markers, old @markers) }
 
 // Makes a scrollbar at the start of content that has `length` positions, of which `visible` fit in
@@ -76,9 +82,20 @@ pub fn Scrollbar.new(
   visible: Position,
   options: Options = Options {},
 ) -> Scrollbar fails BadBounds {
+  claim succeeds == can_hold(bounds, options)
   claim if succeeds {
     result.offset == 0 and result.max_offset() == max(length - max(visible, 1), 0)
   }
+
+  claim if succeeds {
+    result.scale.length == length and result.scale.page == max(visible, 1)
+  }
+
+  claim if succeeds {
+    result.options == options and result.layout.bounds() == bounds
+  }
+
+  claim if succeeds { result.markers.in_order.is_empty() and not result.is_held() }
 
   placed = Layout(bounds, options.axis, options.marker_lane)
   Scrollbar {
@@ -106,7 +123,8 @@ pub fn Scrollbar.max_offset(self) -> Position {
 
 // The rectangle that the thumb slides in.
 pub fn Scrollbar.track(self) -> Rect {
-  claim @layout.along(result) == (0, @layout.length)
+  claim @layout.along(result) == @layout.along(@layout.bounds())
+  claim @layout.across(result) == (0, @layout.across(@layout.bounds()).1 - @options.marker_lane)
 
   @layout.track_rect(0, @layout.length)
 }
@@ -117,6 +135,7 @@ pub fn Scrollbar.thumb(self) -> Rect {
   spec length = @layout.along(result).1
 
   claim 0 <= start and start + length <= @layout.length
+  claim @layout.across(result) == @layout.across(@track())
   claim length >= min(@options.min_thumb, @layout.length - 2)
   claim (start == 0) == (@offset == 0)
   claim (start + length == @layout.length) == (@offset == @max_offset())
@@ -149,6 +168,7 @@ pub fn Scrollbar.center_on(edit self, position: Position) {
 // unless that would be beyond the new end.
 pub fn Scrollbar.set_content(edit self, length: Position, visible: Position) {
   claim @max_offset() == max(length - max(visible, 1), 0)
+  claim @scale.length == length and @scale.page == max(visible, 1)
   claim @offset == min(old @offset, @max_offset())
 
   resized = Scale { ..@scale, length, page: max(visible, 1) }
@@ -158,7 +178,8 @@ pub fn Scrollbar.set_content(edit self, length: Position, visible: Position) {
 // Moves or resizes the scrollbar.
 pub fn Scrollbar.set_bounds(edit self, bounds: Rect) fails BadBounds {
   claim @offset == old @offset
-  claim if fails { identical(self, old self) }
+  claim succeeds == can_hold(bounds, @options)
+  claim if succeeds { @layout.bounds() == bounds } else { identical(self, old self) }
 
   placed = Layout(bounds, @options.axis, @options.marker_lane)
   @update(placed, Scale { ..@scale, track: placed.length }, @offset)
@@ -168,6 +189,8 @@ pub fn Scrollbar.set_bounds(edit self, bounds: Rect) fails BadBounds {
 fn Scrollbar.update(edit self, new_layout: Layout, new_scale: Scale, offset: Position) {
   require new_scale.track == new_layout.length and new_scale.min_thumb == @options.min_thumb
   require offset <= new_scale.max_offset()
+  proved require new_layout.axis == @options.axis
+    and new_layout.marker_thickness == @options.marker_lane
 
   if edit @gesture is :dragging(held) and (new_scale != @scale or offset != @offset) {
     held.carry_over(@scale, @offset, offset)
@@ -302,6 +325,19 @@ pub fn Scrollbar.release(edit self, pointer: Pointer) {
 
 // Ends a press that won't be released, as when the window loses focus. The offset stays as it is.
 pub fn Scrollbar.cancel(edit self) { @gesture = :idle }
+
+// The bounds have room for a track beside the lane, and their sizes and pixels all fit in 32 bits.
+spec fn can_hold(bounds: Rect, options: Options) -> Bool {
+  has_room = match options.axis {
+    :vertical => bounds.height >= 4 and bounds.width > options.marker_lane
+    :horizontal => bounds.width >= 4 and bounds.height > options.marker_lane
+  }
+
+  (right, bottom) = (bounds.x + bounds.width - 1, bounds.y + bounds.height - 1)
+  has_room and every n in [bounds.x, bounds.y, bounds.width, bounds.height, right, bottom] {
+    -(1 << 31) <= n < (1 << 31)
+  }
+}
 
 // A drag only scrolled the way that the pointer went, and paging stopped where the pointer was.
 spec fn obeyed(pointer: Pointer, before: Scrollbar, after: Scrollbar) -> Bool {

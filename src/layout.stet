@@ -27,27 +27,35 @@ pub BadBounds is Shown {
 }
 
 pub type Layout {
-  axis: Axis,
+  pub readonly axis: Axis,
   x: Coordinate,
   y: Coordinate,
   pub readonly length: TrackLength,
   track_thickness: Extent,
-  marker_thickness: Extent,
+  pub readonly marker_thickness: Extent,
 }
 
 pub fn Layout.new(bounds: Rect, axis: Axis, marker_thickness: Extent) -> Layout fails BadBounds {
   (length, thickness) = along_and_across(axis, bounds.width, bounds.height)
   if length < shortest_track { fail :too_short }
   if thickness <= marker_thickness { fail :too_thin }
+  if not (is_in_range(bounds.x, bounds.width) and is_in_range(bounds.y, bounds.height)) {
+    fail :out_of_range
+  }
 
   Layout {
     axis,
-    x: Coordinate.of(bounds.x) else fail :out_of_range,
-    y: Coordinate.of(bounds.y) else fail :out_of_range,
-    length: TrackLength.of(length) else fail :out_of_range,
-    track_thickness: Extent.of(thickness - marker_thickness) else fail :out_of_range,
+    x: bounds.x,
+    y: bounds.y,
+    length,
+    track_thickness: thickness - marker_thickness,
     marker_thickness,
   }
+}
+
+// The last pixel has to be a coordinate too, or else no pointer could get to it.
+inline fn is_in_range(start: Int, size: Int) -> Bool {
+  1 <= size <= most_pixels and -most_pixels - 1 <= start <= most_pixels - (size - 1)
 }
 
 // The rectangle of a stretch of the track.
@@ -118,4 +126,25 @@ pub spec fn Layout.along(self, rect: Rect) -> (Int, Int) {
     :vertical => (rect.y - @y, rect.height)
     :horizontal => (rect.x - @x, rect.width)
   }
+}
+
+// How far across the bounds a rectangle starts, and how thick it is.
+pub spec fn Layout.across(self, rect: Rect) -> (Int, Int) {
+  match @axis {
+    :vertical => (rect.x - @x, rect.width)
+    :horizontal => (rect.y - @y, rect.height)
+  }
+}
+
+// The track and the marker lane together.
+pub spec fn Layout.bounds(self) -> Rect {
+  match @axis {
+    :vertical => Rect { x: @x, y: @y, width: @thickness(), height: @length }
+    :horizontal => Rect { x: @x, y: @y, width: @length, height: @thickness() }
+  }
+}
+
+// Whether a rectangle lies right across the marker lane, which is on the far side of the bounds.
+pub spec fn Layout.spans_lane(self, rect: Rect) -> Bool {
+  @across(rect) == (@across(@bounds()).1 - @marker_thickness, @marker_thickness)
 }

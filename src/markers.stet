@@ -124,12 +124,15 @@ fn first_cluster(markers: [Marker], scale: Scale, layout: Layout) -> Cluster {
   Cluster { rect: layout.marker_rect(pixel), shown, members }
 }
 
-// The cluster is drawn on its members' pixel, and shows one that no other is more urgent than.
+// The cluster is drawn on its members' pixel of the lane, and shows one that no other is more
+// urgent than.
 pub spec fn stands_for_members(cluster: Cluster, scale: Scale, layout: Layout) -> Bool {
-  cluster.members.has(cluster.shown) and every member in cluster.members {
-    member.priority <= cluster.shown.priority
-      and layout.along(cluster.rect) == (scale.marker_pixel(member.position), 1)
-  }
+  layout.spans_lane(cluster.rect)
+    and cluster.members.has(cluster.shown)
+    and every member in cluster.members {
+      member.priority <= cluster.shown.priority
+        and layout.along(cluster.rect) == (scale.marker_pixel(member.position), 1)
+    }
 }
 
 // No two clusters are on the same pixel.

@@ -57,3 +57,22 @@ test "bounds that can't hold a scrollbar are refused" {
   expect bar.set_bounds(Rect { ..bounds, y: 1 << 31 }) fails :out_of_range
   expect bar.track() == Rect { ..bounds, width: 10 }
 }
+
+test "every size and every pixel of the bounds has to fit in 32 bits" {
+  options = Options { axis: each(:vertical, :horizontal) }
+  (first, last) = (-(1 << 31), (1 << 31) - 1)
+  too_large = each(
+    Rect { ..bounds, width: 2_147_483_650 },
+    Rect { ..bounds, x: first, width: last + 1 },
+    Rect { ..bounds, y: first, height: last + 1 },
+    Rect { ..bounds, x: first - 1 },
+    Rect { ..bounds, y: first - 1 },
+    Rect { ..bounds, x: last - 14 },
+    Rect { ..bounds, y: last - 598 },
+    Rect { ..bounds, x: Int.max_value(), width: Int.max_value() },
+  )
+
+  expect Scrollbar(too_large, billion, 50, options) fails :out_of_range
+  expect Scrollbar(Rect { x: first, y: 1, width: last, height: last }, 9, 1, options) succeeds
+  expect Scrollbar(Rect { ..bounds, x: last - 15, y: last - 599 }, 9, 1, options) succeeds
+}

@@ -150,7 +150,14 @@ test "the thumb tells the truth after any events, at any size" (
       :tick(now) => bar.tick(now)
       :scroll(distance) => bar.scroll_by(distance)
       :set_content(new_length, visible) => bar.set_content(new_length, visible)
-      :set_bounds(y, extra) => bar.set_bounds(Rect { ..bounds, y, height: 4 + extra })
+      :set_bounds(y, extra) => {
+        moved = Rect { ..bounds, y, height: 4 + extra }
+        if moved.y + moved.height <= 1 << 31 {
+          bar.set_bounds(moved)
+        } else {
+          expect bar.set_bounds(moved) fails :out_of_range
+        }
+      }
     }
 
     (thumb, track) = (bar.thumb(), bar.track())
