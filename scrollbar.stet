@@ -9,7 +9,7 @@ must only panic explicitly
 
 import ./src/drag { Drag, Precision }
 import ./src/layout { Layout }
-import ./src/markers { Markers, are_apart, stands_for_members }
+import ./src/markers { Markers, are_apart, distance_from, is_preferred, stands_for_members }
 import ./src/paging { Direction, Paging, page_toward }
 import ./src/scale { Scale }
 
@@ -159,7 +159,7 @@ pub fn Scrollbar.scroll_by(edit self, distance: Int) {
 
 // Scrolls a position to the middle of the view, or as near to it as the ends allow.
 pub fn Scrollbar.center_on(edit self, position: Position) {
-  claim if position < @scale.length { @offset <= position < @offset + @scale.page }
+  claim @is_centered_on(position)
 
   @scroll_to(position - @scale.page / 2)
 }
@@ -227,7 +227,31 @@ pub fn Scrollbar.clusters(self) -> List<Cluster> {
 
 // What a press at this point would land on. Use it for cursors and tooltips.
 pub fn Scrollbar.hit(self, x: Coordinate, y: Coordinate) -> Hit {
+  spec along = @layout.along(Rect { x, y, width: 1, height: 1 }).0
+  spec is_on_track = @track().contains(x, y)
+  spec is_in_lane = @layout.bounds().contains(x, y) and not is_on_track
+
   claim (result is :thumb) == @thumb().contains(x, y)
+  claim (result is :before_thumb) == (is_on_track and along < @layout.along(@thumb()).0)
+  claim (result is :before_thumb | :thumb | :after_thumb) == is_on_track
+
+  // A cluster is hit wherever it's drawn.
+  claim every cluster in @clusters() {
+    if cluster.rect.contains(x, y) { result is :cluster(found) and found == cluster }
+  }
+
+  // A cluster that's hit is one that's drawn, and it's within reach.
+  claim if result is :cluster(found) {
+    @clusters().has(found) and distance_from(found, along, @layout) <= @options.marker_reach
+  }
+
+  // A near miss in the lane finds the best of those within reach.
+  claim if result is :cluster(_) { is_in_lane }
+  claim every other in @clusters() {
+    if is_in_lane and distance_from(other, along, @layout) <= @options.marker_reach {
+      result is :cluster(found) and (found == other or is_preferred(found, other, along, @layout))
+    }
+  }
 
   lane = @layout.lane_at(x, y) else return :nothing
   pixel = @layout.track_pixel(@layout.coordinate(x, y))
@@ -250,9 +274,13 @@ pub fn Scrollbar.is_held(self) -> Bool { @gesture is not :idle }
 // The button went down. This replaces any earlier press whose release was lost.
 pub fn Scrollbar.press(edit self, pointer: Pointer) {
   spec at = (old @layout).coordinate(pointer.x, pointer.y)
+  spec target = (old self).hit(pointer.x, pointer.y)
 
-  claim if @gesture is :dragging(held) { held.pixel == at }
-  claim if (old self).hit(pointer.x, pointer.y) is :before_thumb | :after_thumb {
+  claim @is_held() == (target is :before_thumb | :thumb | :after_thumb)
+  claim if target is :nothing | :thumb { @offset == old @offset }
+  claim if target is :thumb { @gesture is :dragging(held) and held.pixel == at }
+  claim if target is :cluster(cluster) { @is_centered_on(cluster.shown.position) }
+  claim if target is :before_thumb | :after_thumb {
     @gesture is :paging(held) and held.pointer == at and stopped_at(at, old self, self)
   }
 
@@ -337,6 +365,14 @@ spec fn can_hold(bounds: Rect, options: Options) -> Bool {
   has_room and every n in [bounds.x, bounds.y, bounds.width, bounds.height, right, bottom] {
     -(1 << 31) <= n < (1 << 31)
   }
+}
+
+// A position is in view if the content has it, and in the middle unless an end is in the way.
+spec fn Scrollbar.is_centered_on(self, position: Position) -> Bool {
+  middle = @offset + @scale.page / 2
+  (position >= @scale.length or @offset <= position < @offset + @scale.page)
+    and (position >= middle or @offset == 0)
+    and (position <= middle or @offset == @max_offset())
 }
 
 // A drag only scrolled the way that the pointer went, and paging stopped where the pointer was.

@@ -48,6 +48,12 @@ pub fn Markers.clusters(self, scale: Scale, layout: Layout) -> List<Cluster> {
   claim every cluster in result { stands_for_members(cluster, scale, layout) }
   claim are_apart(result, layout)
 
+  // These are just the clusters that `cluster_near` chooses among.
+  claim every marker in @in_order { result.has(@cluster_of(marker, scale, layout)) }
+  claim every cluster in result {
+    @in_order.has(cluster.shown) and cluster == @cluster_of(cluster.shown, scale, layout)
+  }
+
   var clusters = List<Cluster>(), done = 0
   while done < @in_order.size {
     // The clusters so far hold just the markers that are done.
@@ -58,9 +64,25 @@ pub fn Markers.clusters(self, scale: Scale, layout: Layout) -> List<Cluster> {
       }
     }
 
+    invariant if @in_order.get(done) is some(next) {
+      every i in 0..done {
+        scale.marker_pixel(@in_order[i].position) < scale.marker_pixel(next.position)
+      }
+    }
+
+    invariant every i in 0..done { clusters.has(@cluster_of(@in_order[i], scale, layout)) }
+    invariant every cluster in clusters {
+      @in_order.has(cluster.shown) and cluster == @cluster_of(cluster.shown, scale, layout)
+    }
+
     decreases @in_order.size - done
 
     cluster = first_cluster(@in_order[done..], scale, layout)
+    prove @count_before(scale.marker_pixel(@in_order[done].position), scale) == done
+    prove every i in done..done + cluster.members.size {
+      @cluster_of(@in_order[i], scale, layout) == cluster
+    }
+
     done += cluster.members.size
     clusters.push(cluster)
   }
@@ -76,31 +98,68 @@ pub fn Markers.cluster_near(
   scale: Scale,
   layout: Layout,
 ) -> Cluster? {
-  next = @count_before(pixel, scale)
-  var nearest: Cluster? = none, least_distance = reach
-  for neighbor in @in_order[max(next - 1, 0)..min(next + 1, @in_order.size)] {
-    its_pixel = scale.marker_pixel(neighbor.position)
-    distance = (its_pixel - pixel).abs()
-    if distance > least_distance { continue }
-
-    cluster = first_cluster(@in_order[@count_before(its_pixel, scale)..], scale, layout)
-    if distance == least_distance
-        and nearest is some(other)
-        and other.shown.priority >= cluster.shown.priority {
-      continue
-    }
-
-    nearest = cluster
-    least_distance = distance
+  claim if result is some(found) {
+    @clusters(scale, layout).has(found) and distance_from(found, pixel, layout) <= reach
   }
 
-  nearest
+  claim every other in @clusters(scale, layout) {
+    if distance_from(other, pixel, layout) <= reach {
+      result is some(found) and (found == other or is_preferred(found, other, pixel, layout))
+    }
+  }
+
+  // Only the markers on either side of the pixel can be in the nearest cluster.
+  next = @count_before(pixel, scale)
+  before = @cluster_in_reach(next - 1, pixel, reach, scale, layout)
+  after = @cluster_in_reach(next, pixel, reach, scale, layout)
+  prove every other in @clusters(scale, layout) {
+    if layout.along(other.rect).0 < pixel {
+      next > 0 and layout.along(other.rect).0 <= scale.marker_pixel(@in_order[next - 1].position)
+    } else {
+      next < @in_order.size
+        and layout.along(other.rect).0 >= scale.marker_pixel(@in_order[next].position)
+    }
+  }
+
+  (early_distance, early) = before else return after?.1
+  (late_distance, late) = after else return early
+  if early_distance != late_distance {
+    return if early_distance < late_distance { early } else { late }
+  }
+
+  if late.shown.priority > early.shown.priority { late } else { early }
+}
+
+// The cluster of the marker at an index, and its distance from a pixel, if that's within reach.
+fn Markers.cluster_in_reach(
+  self,
+  index: Int,
+  pixel: Coordinate,
+  reach: Size,
+  scale: Scale,
+  layout: Layout,
+) -> (Int, Cluster)? {
+  marker = try @in_order.get(index)
+  distance = (scale.marker_pixel(marker.position) - pixel).abs()
+  if distance > reach { return none }
+  (distance, @cluster_of(marker, scale, layout))
+}
+
+// The cluster that one of the markers belongs to.
+fn Markers.cluster_of(self, marker: Marker, scale: Scale, layout: Layout) -> Cluster {
+  proved require @in_order.has(marker)
+
+  claim layout.along(result.rect).0 == scale.marker_pixel(marker.position)
+
+  first = @count_before(scale.marker_pixel(marker.position), scale)
+  first_cluster(@in_order[first..], scale, layout)
 }
 
 // How many markers are drawn before a pixel.
 fn Markers.count_before(self, pixel: Int, scale: Scale) -> Size {
   claim result <= @in_order.size
   claim every marker in @in_order[..result] { scale.marker_pixel(marker.position) < pixel }
+  claim every marker in @in_order[result..] { scale.marker_pixel(marker.position) >= pixel }
 
   @in_order.partition_point(marker => scale.marker_pixel(marker.position) < pixel)
 }
@@ -142,6 +201,19 @@ pub spec fn are_apart(clusters: [Cluster], layout: Layout) -> Bool {
       layout.along(clusters[i].rect).0 < layout.along(clusters[j].rect).0
     }
   }
+}
+
+// How many pixels along the lane a cluster is from a pixel.
+pub spec fn distance_from(cluster: Cluster, pixel: Int, layout: Layout) -> Int {
+  (layout.along(cluster.rect).0 - pixel).abs()
+}
+
+// A press at `pixel` picks the nearer of two clusters, then the more urgent, and then the earlier.
+pub spec fn is_preferred(one: Cluster, other: Cluster, pixel: Int, layout: Layout) -> Bool {
+  (near, far) = (distance_from(one, pixel, layout), distance_from(other, pixel, layout))
+  if near != far { return near < far }
+  if one.shown.priority != other.shown.priority { return one.shown.priority > other.shown.priority }
+  layout.along(one.rect).0 < layout.along(other.rect).0
 }
 
 spec fn is_in_order(markers: [Marker]) -> Bool {
