@@ -25,3 +25,22 @@ pub fn drag_at_both_speeds(edit bar: Scrollbar, grab: Pointer, to: Pointer) -> B
   slow.move(Pointer { ..to, is_precise: true })
   min(bar.offset, fast.offset) <= slow.offset <= max(bar.offset, fast.offset)
 }
+
+// A press that's held on the track always brings the thumb to the pointer.
+pub fn hold_on_track(edit bar: Scrollbar, pointer: Pointer) -> Bool {
+  claim terminates
+  claim result
+
+  (x, y) = (pointer.x, pointer.y)
+  if bar.hit(x, y) is not :before_thumb | :after_thumb { return true }
+  spec is_forward = bar.hit(x, y) is :after_thumb
+  bar.press(pointer)
+  while bar.hit(x, y) is not :thumb {
+    invariant bar.track().contains(x, y) and bar.is_paging_toward(x, y, is_forward)
+    decreases if is_forward { bar.max_offset() - bar.offset } else { bar.offset }
+
+    bar.tick(bar.next_tick() else return false)
+  }
+
+  true
+}

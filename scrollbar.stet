@@ -72,6 +72,9 @@ pub type Scrollbar {
   claim every pub method except [set_content] {
     @scale.length == old @scale.length and @scale.page == old @scale.page
   }
+  claim every pub method except [press, move, release, cancel, tick] {
+    is_same_press(old @gesture, @gesture)
+  }
   claim every pub method except [add_markers, retain_markers] { identical(@markers, old @markers) }
 
 // Makes a scrollbar at the start of content that has `length` positions, of which `visible` fit in
@@ -281,7 +284,11 @@ pub fn Scrollbar.press(edit self, pointer: Pointer) {
   claim if target is :thumb { @gesture is :dragging(held) and held.pixel == at }
   claim if target is :cluster(cluster) { @is_centered_on(cluster.shown.position) }
   claim if target is :before_thumb | :after_thumb {
-    @gesture is :paging(held) and held.pointer == at and stopped_at(at, old self, self)
+    @gesture is :paging(held)
+      and held.pointer == at
+      and (held.direction is :forward) == (target is :after_thumb)
+      and held.next_repeat == pointer.time + @options.repeat_delay
+      and turned_pages(held, 1, old self, self)
   }
 
   coordinate = @layout.coordinate(pointer.x, pointer.y)
@@ -302,13 +309,17 @@ fn Scrollbar.start_paging(edit self, direction: Direction, pointer: Coordinate, 
 
 // When `tick` should next be called, or none if no timer is needed.
 pub fn Scrollbar.next_tick(self) -> Duration? {
+  claim (result is not none) == (@gesture is :paging(_))
+  claim if @gesture is :paging(held) { result == held.next_repeat }
+
   if @gesture is :paging(held) { held.next_repeat } else { none }
 }
 
 // Time has passed. This turns all the pages that are due, so it may be called at any rate.
 pub fn Scrollbar.tick(edit self, now: Duration) {
   claim if old @gesture is :paging(held) {
-    stopped_at(held.pointer, old self, self)
+    turned_pages(held, @pages_due(held, now), old self, self)
+      and @is_still_paging(held, held.pointer, now)
   } else {
     identical(self, old self)
   }
@@ -322,8 +333,14 @@ pub fn Scrollbar.tick(edit self, now: Duration) {
 
 // The pointer moved.
 pub fn Scrollbar.move(edit self, pointer: Pointer) {
+  spec to = (old @layout).coordinate(pointer.x, pointer.y)
+
   claim obeyed(pointer, old self, self)
-  claim if @gesture is :dragging(held) { held.pixel == @layout.coordinate(pointer.x, pointer.y) }
+  claim match old @gesture {
+    :idle => not @is_held()
+    :dragging(_) => @gesture is :dragging(held) and held.pixel == to
+    :paging(held) => @is_still_paging(held, to, pointer.time)
+  }
 
   @tick(pointer.time)  // Pages that were due before the move stop where the pointer was then.
 
@@ -352,7 +369,11 @@ pub fn Scrollbar.release(edit self, pointer: Pointer) {
 }
 
 // Ends a press that won't be released, as when the window loses focus. The offset stays as it is.
-pub fn Scrollbar.cancel(edit self) { @gesture = :idle }
+pub fn Scrollbar.cancel(edit self) {
+  claim not @is_held() and @offset == old @offset
+
+  @gesture = :idle
+}
 
 // The bounds have room for a track beside the lane, and their sizes and pixels all fit in 32 bits.
 spec fn can_hold(bounds: Rect, options: Options) -> Bool {
@@ -375,21 +396,72 @@ spec fn Scrollbar.is_centered_on(self, position: Position) -> Bool {
     and (position <= middle or @offset == @max_offset())
 }
 
-// A drag only scrolled the way that the pointer went, and paging stopped where the pointer was.
+// A drag only scrolled the way that the pointer went, and paging went toward where it had been.
 spec fn obeyed(pointer: Pointer, before: Scrollbar, after: Scrollbar) -> Bool {
   to = before.layout.coordinate(pointer.x, pointer.y)
   match before.gesture {
     :idle => after.offset == before.offset
     :dragging(held) => (to > held.pixel or after.offset <= before.offset)
       and (to < held.pixel or after.offset >= before.offset)
-    :paging(held) => stopped_at(held.pointer, before, after)
+    :paging(held) => turned_pages(held, before.pages_due(held, pointer.time), before, after)
   }
 }
 
-// The thumb didn't go by the pointer, and nothing scrolled if the thumb was already under it.
-spec fn stopped_at(pointer: Coordinate, before: Scrollbar, after: Scrollbar) -> Bool {
-  was = before.side_of_thumb(pointer)
-  if was == 0 { after.offset == before.offset } else { after.side_of_thumb(pointer) != -was }
+// The button is still held, or still not, and the pointer is where it was last seen.
+spec fn is_same_press(before: Gesture, after: Gesture) -> Bool {
+  match before {
+    :idle => after is :idle
+    :dragging(was) => after is :dragging(held) and held.pixel == was.pixel
+    :paging(was) => after is :paging(held) and held == was
+  }
+}
+
+// How many times paging should have repeated by now, since it last did.
+spec fn Scrollbar.pages_due(self, held: Paging, now: Duration) -> Int {
+  if now < held.next_repeat { 0 } else { 1 + (now - held.next_repeat) / @options.repeat_interval }
+}
+
+// Paging goes on in the same direction and at the same pace, toward a pointer that may have moved.
+spec fn Scrollbar.is_still_paging(self, was: Paging, pointer: Coordinate, now: Duration) -> Bool {
+  @gesture is :paging(held)
+    and held.direction == was.direction
+    and held.pointer == pointer
+    and held.next_repeat == was.next_repeat + @options.repeat_interval * @pages_due(was, now)
+}
+
+// The pages that were due were turned toward the pointer, until the thumb was under it or the
+// content ran out. Nothing scrolled unless the pointer was ahead of the thumb.
+spec fn turned_pages(held: Paging, due: Int, before: Scrollbar, after: Scrollbar) -> Bool {
+  (ahead, end) = if held.direction is :forward { (1, before.max_offset()) } else { (-1, 0) }
+  if before.side_of_thumb(held.pointer) != ahead { return after.offset == before.offset }
+
+  page = before.scale.page
+  distance = (after.offset - before.offset) * ahead
+  side = after.side_of_thumb(held.pointer)
+  0 <= distance <= due * page
+    and side != -ahead
+    and (distance == due * page or side == 0 or after.offset == end)
+    and (distance % page == 0 or after.offset == end)
+    and (distance == 0 or was_still_ahead(held.pointer, ahead, before, (distance - 1) / page))
+}
+
+// The pointer would still be ahead of the thumb after this many pages, so another was needed.
+spec fn was_still_ahead(pointer: Coordinate, ahead: Int, bar: Scrollbar, pages: Int) -> Bool {
+  offset = bar.offset + ahead * pages * bar.scale.page
+  0 <= offset <= bar.max_offset() and Scrollbar { ..bar, offset }.side_of_thumb(pointer) == ahead
+}
+
+// Whether a held press is paging toward a point, and hasn't gone by it.
+internal spec fn Scrollbar.is_paging_toward(
+  self,
+  x: Coordinate,
+  y: Coordinate,
+  is_forward: Bool,
+) -> Bool {
+  @gesture is :paging(held)
+    and held.pointer == @layout.coordinate(x, y)
+    and (held.direction is :forward) == is_forward
+    and @side_of_thumb(held.pointer) != if is_forward { -1 } else { 1 }
 }
 
 // This is -1 if the pointer is before the thumb's rectangle, 0 if it's on it, and 1 if it's after.

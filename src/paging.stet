@@ -39,6 +39,14 @@ pub fn page_toward(
   claim if direction is :forward { result >= offset } else { result <= offset }
   claim if has_reached(scale, offset, direction, pixel) { result == offset }
   claim result == offset or not has_passed(scale, result, direction, pixel)
+  claim (result - offset).abs() <= most * scale.page
+  claim (result - offset).abs() % scale.page == 0
+    or result == if direction is :forward { scale.max_offset() } else { 0 }
+
+  // The last page was needed.
+  spec pages_before = ((result - offset).abs() - 1) / scale.page
+  claim result == offset
+    or not has_reached(scale, after_pages(scale, offset, direction, pages_before), direction, pixel)
 
   // Nothing else stops it early.
   claim has_reached(scale, result, direction, pixel)
