@@ -7,7 +7,7 @@ pub module
 
 must only panic explicitly
 
-import ./src/drag { Drag, Precision }
+import ./src/drag { Drag, Precision, is_slow_enough }
 import ./src/layout { Layout }
 import ./src/markers { Markers, are_apart, distance_from, is_preferred, stands_for_members }
 import ./src/paging { Direction, Paging, page_toward }
@@ -396,15 +396,32 @@ spec fn Scrollbar.is_centered_on(self, position: Position) -> Bool {
     and (position <= middle or @offset == @max_offset())
 }
 
-// A drag only scrolled the way that the pointer went, and paging went toward where it had been.
+// A drag only scrolled the way that the pointer went, and slowly if it was asked to. Paging went
+// toward where the pointer had been.
 spec fn obeyed(pointer: Pointer, before: Scrollbar, after: Scrollbar) -> Bool {
   to = before.layout.coordinate(pointer.x, pointer.y)
   match before.gesture {
     :idle => after.offset == before.offset
     :dragging(held) => (to > held.pixel or after.offset <= before.offset)
       and (to < held.pixel or after.offset >= before.offset)
+      and (not pointer.is_precise
+        or is_slow_enough(
+          before.scale,
+          1 + before.steps_aside(pointer),
+          to - held.pixel,
+          after.offset - before.offset,
+        ))
     :paging(held) => turned_pages(held, before.pages_due(held, pointer.time), before, after)
   }
+}
+
+// How many whole `precision_step`s the pointer is from the nearest pixel across the bounds.
+spec fn Scrollbar.steps_aside(self, pointer: Pointer) -> Int {
+  bounds = @layout.bounds()
+  nearest_x = pointer.x.clamp(bounds.x, bounds.x + bounds.width - 1)
+  nearest_y = pointer.y.clamp(bounds.y, bounds.y + bounds.height - 1)
+  aside = if @options.axis is :vertical { pointer.x - nearest_x } else { pointer.y - nearest_y }
+  aside.abs() / @options.precision_step
 }
 
 // The button is still held, or still not, and the pointer is where it was last seen.

@@ -39,17 +39,40 @@ pub fn Drag.move(
   require offset <= scale.max_offset() and @anchor_offset <= scale.max_offset()
 
   claim result <= scale.max_offset() and @anchor_offset <= scale.max_offset()
+  claim precision == 0 or is_slow_enough(scale, precision, pixel - old @pixel, result - offset)
 
   if pixel == @pixel { return offset }
 
   // The new speed applies to this move alone, or else the content would jump.
   if precision != @precision { self = Drag { ..Drag(@pixel, offset), precision } }
+  @follow(scale, offset, pixel)
+}
+
+// Moves the pointer at the drag's own speed, and returns the new offset.
+fn Drag.follow(edit self, scale: Scale, offset: Position, pixel: Coordinate) -> Position {
+  require offset <= scale.max_offset() and @anchor_offset <= scale.max_offset()
+
+  claim result <= scale.max_offset() and @anchor_offset <= scale.max_offset()
+  claim @precision == 0 or is_slow_enough(scale, @precision, pixel - old @pixel, result - offset)
+
   is_forward = pixel > @pixel
+
+  // After growth, pixels that scrolled nothing may stand for millions of positions. An ordinary
+  // drag catches up with the pointer, but that would spoil a precise one.
+  if @precision > 0 {
+    owed = @offset_under_pointer(scale) - offset
+    if (if is_forward { owed > 0 } else { owed < 0 }) {
+      (@anchor_pixel, @anchor_offset) = (@pixel, offset)
+    }
+  }
+
+  spec from = @pixel - @anchor_pixel
   @pixel = pixel
 
   // After a change of scale, the pointer may be ahead of the thumb. The thumb waits for it to come
   // back, and doesn't run against it.
   wanted = @offset_under_pointer(scale)
+  proof keeps_pace(scale, @precision, from, pixel - @anchor_pixel, wanted - offset)
   if is_forward { max(wanted, offset) } else { min(wanted, offset) }
 }
 
@@ -86,7 +109,10 @@ fn Drag.distance_to(self, scale: Scale, offset: Position) -> i128 {
 fn Drag.offset_under_pointer(self, scale: Scale) -> Position {
   require @anchor_offset <= scale.max_offset()
 
+  spec exact = @anchor_offset + precise_scroll(scale, @precision, @pixel - @anchor_pixel)
+
   claim result <= scale.max_offset()
+  claim @precision == 0 or result == exact.clamp(0, scale.max_offset())
 
   distance = @pixel - @anchor_pixel
   if distance == 0 or scale.max_offset() == 0 { return @anchor_offset }
@@ -109,11 +135,16 @@ fn dragged_precisely(
   require offset <= scale.max_offset() and scale.max_offset() > 0
 
   claim result <= scale.max_offset()
+  claim precision == 0
+    or result == (offset + precise_scroll(scale, precision, distance)).clamp(0, scale.max_offset())
   claim if distance > 0 { offset <= result <= dragged(scale, offset, distance) }
   claim if distance < 0 { dragged(scale, offset, distance) <= result <= offset }
 
   pixels = stretched_travel(scale, precision)
   positions = i128(distance.abs()) * scale.max_offset() / pixels
+  prove precision == 0
+    or precise_scroll(scale, precision, distance)
+      == if distance > 0 { positions } else { -positions }
   proof drag_covers(scale, offset, distance, positions)
   scale.nearest_offset(if distance > 0 { offset + positions } else { offset - positions })
 }
@@ -124,15 +155,60 @@ fn stretched_travel(scale: Scale, precision: Precision) -> Int {
   require scale.max_offset() > 0
 
   claim result >= slowdown * scale.travel() > 0
+  claim precision == 0 or result == pixels_to_cross(scale, precision)
 
   var pixels = slowdown * scale.travel()
   longest = max(pixels, scale.max_offset())
-  for _ in 1..precision {
+  for done in 1..precision {
+    invariant pixels == scale.travel() * Int(10).power(done) and pixels <= longest
+
+    proof power_grows_with_exponent(10, done + 1, precision)
+    prove scale.travel() * Int(10).power(precision) >= 10 * pixels
     if pixels > longest / slowdown { return longest }
     pixels *= slowdown
   }
 
   pixels
+}
+
+// A precision drag that went this many pixels scrolled no faster than its speed. The last position
+// may be one that earlier moves had begun.
+pub spec fn is_slow_enough(scale: Scale, precision: Int, pixels: Int, positions: Int) -> Bool {
+  positions == 0
+    or (positions.abs() - 1) * pixels_to_cross(scale, precision) < pixels.abs() * scale.max_offset()
+}
+
+// Each step of precision is ten times slower, but those after the first stop at a position a pixel.
+spec fn pixels_to_cross(scale: Scale, precision: Int) -> Int {
+  min(scale.travel() * Int(10).power(precision), max(10 * scale.travel(), scale.max_offset()))
+}
+
+// How far a precision drag scrolls from its anchor, if no end is in the way.
+spec fn precise_scroll(scale: Scale, precision: Int, distance: Int) -> Int {
+  if scale.max_offset() == 0 { return 0 }
+  distance * scale.max_offset() / pixels_to_cross(scale, precision)
+}
+
+// Between two distances from the anchor, a precision drag scrolls no faster than its speed.
+proof fn keeps_pace(scale: Scale, precision: Precision, from: Int, to: Int, positions: Int) {
+  spec gap = precise_scroll(scale, precision, to) - precise_scroll(scale, precision, from)
+
+  claim if 0 < positions <= gap or gap <= positions < 0 {
+    is_slow_enough(scale, precision, to - from, positions)
+  }
+
+  last = scale.max_offset()
+  if last > 0 {
+    quotients_keep_gap(from * last, to * last, pixels_to_cross(scale, precision), positions.abs())
+    prove (to * last - from * last).abs() == (to - from).abs() * last
+  }
+}
+
+// Rounding two quotients toward 0 moves them less than 1 further apart.
+proof fn quotients_keep_gap(a: Int, b: Int, divisor: Int, gap: Int) {
+  require divisor > 0
+
+  claim if gap <= (b / divisor - a / divisor).abs() { (gap - 1) * divisor < (b - a).abs() }
 }
 
 // The thumb is drawn up to half a pixel from its exact place, so an ordinary drag covers at least

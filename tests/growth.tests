@@ -65,3 +65,23 @@ test "the content can vanish in the middle of a drag" {
   bar.move(each(on_track(320), precisely(320)))
   expect bar.offset == 0
 }
+
+test "growth doesn't make a precision drag jump by the pixels that had scrolled nothing" {
+  // The pointer is just short of the first position, or well beyond the last.
+  (y, offset) = each((29, 0), (5000, 150))
+  var bar = bar_of(200)
+  bar.press(on_track(0))
+  bar.move(precisely(y))
+  bar.set_content(576_000_050, 50)
+  bar.move(precisely(y + 1))
+  expect bar.offset == offset + 100_000
+}
+
+test "nor does a turn of the wheel, when the pointer is beyond the start" {
+  var bar = bar_of(576_000_050)
+  bar.press(on_track(0))
+  bar.move(precisely(-300))
+  bar.scroll_to(90_000_000)
+  bar.move(precisely(-301))
+  expect bar.offset == 90_000_000 - 100_000
+}
