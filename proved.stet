@@ -14,12 +14,10 @@ pub fn grab_and_let_go(edit bar: Scrollbar, pointer: Pointer, later: Duration) -
   (bar.offset, bar.thumb()) == before
 }
 
-// From the same grab, a precision drag ends between the start and where an ordinary one would.
-pub fn drag_at_both_speeds(edit bar: Scrollbar, grab: Pointer, to: Pointer) -> Bool {
+// Whatever came before it, a precision move ends between the start and where an ordinary one would.
+pub fn drag_at_both_speeds(bar: Scrollbar, to: Pointer) -> Bool {
   claim result
 
-  if bar.hit(grab.x, grab.y) is not :thumb { return true }
-  bar.press(grab)
   var fast = copy bar, slow = copy bar
   fast.move(Pointer { ..to, is_precise: false })
   slow.move(Pointer { ..to, is_precise: true })

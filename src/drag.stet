@@ -42,10 +42,44 @@ pub fn Drag.move(
   claim precision == 0 or is_slow_enough(scale, precision, pixel - old @pixel, result - offset)
 
   if pixel == @pixel { return offset }
+  if precision == @precision { return @follow(scale, offset, pixel) }
 
   // The new speed applies to this move alone, or else the content would jump.
-  if precision != @precision { self = Drag { ..Drag(@pixel, offset), precision } }
-  @follow(scale, offset, pixel)
+  var changed = Drag { ..Drag(@pixel, offset), precision }
+  is_behind = @is_behind_thumb(scale, offset, pixel)
+  at_new_speed = changed.follow(scale, offset, pixel)
+  at_old_speed = @follow(scale, offset, pixel)
+
+  // The new anchor forgets the pixels that haven't scrolled anything. If that would let the slower
+  // speed outrun the faster, the change waits for a later move.
+  gain = (at_new_speed - offset).abs() - (at_old_speed - offset).abs()
+  must_wait = if precision < @precision { gain < 0 } else { gain > 0 or (gain == 0 and is_behind) }
+  proof slower_is_slow_enough(
+    scale,
+    precision,
+    @precision,
+    pixel - old @pixel,
+    at_old_speed - offset,
+  )
+  proof less_is_slow_enough(
+    scale,
+    precision,
+    pixel - old @pixel,
+    at_new_speed - offset,
+    at_old_speed - offset,
+  )
+  if must_wait { return at_old_speed }
+  self = changed
+  at_new_speed
+}
+
+// Whether a move to `pixel` still wouldn't get back to the pixel that stands for `offset`, as when
+// the pointer returns from beyond an end.
+fn Drag.is_behind_thumb(self, scale: Scale, offset: Position, pixel: Coordinate) -> Bool {
+  require offset <= scale.max_offset() and @anchor_offset <= scale.max_offset()
+
+  thumb = @anchor_pixel + @distance_to(scale, offset)
+  if pixel > @pixel { pixel <= thumb } else { pixel >= thumb }
 }
 
 // Moves the pointer at the drag's own speed, and returns the new offset.
@@ -201,6 +235,34 @@ proof fn keeps_pace(scale: Scale, precision: Precision, from: Int, to: Int, posi
   if last > 0 {
     quotients_keep_gap(from * last, to * last, pixels_to_cross(scale, precision), positions.abs())
     prove (to * last - from * last).abs() == (to - from).abs() * last
+  }
+}
+
+// A move that keeps to a slower speed keeps to a faster one.
+proof fn slower_is_slow_enough(
+  scale: Scale,
+  fast: Precision,
+  slow: Precision,
+  pixels: Int,
+  positions: Int,
+) {
+  claim if fast <= slow and is_slow_enough(scale, slow, pixels, positions) {
+    is_slow_enough(scale, fast, pixels, positions)
+  }
+
+  power_grows_with_exponent(10, fast, slow)
+  prove if fast <= slow { pixels_to_cross(scale, fast) <= pixels_to_cross(scale, slow) }
+}
+
+proof fn less_is_slow_enough(
+  scale: Scale,
+  precision: Precision,
+  pixels: Int,
+  more: Int,
+  less: Int,
+) {
+  claim if less.abs() <= more.abs() and is_slow_enough(scale, precision, pixels, more) {
+    is_slow_enough(scale, precision, pixels, less)
   }
 }
 

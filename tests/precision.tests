@@ -60,3 +60,88 @@ test "any of a billion lines can be reached with at most ten pixels at each prec
 
   expect bar.offset == goal
 }
+
+test "a precision drag waits for a pointer that's beyond the end, as an ordinary one does" {
+  // The thumb is at the end when the pointer is at `end`, and the next 30 pixels scroll `scrolled`.
+  (content, end, scrolled) = each((length, 576, 3_000_000), (200, 450, 1))
+  var bar = bar_of(content)
+  bar.press(on_track(0))
+  bar.move(on_track(700))
+  for y in reverse end..700 {
+    bar.move(precisely(y))
+    expect bar.offset == bar.max_offset()
+  }
+
+  for y in reverse end - 30..end { bar.move(precisely(y)) }
+  expect bar.offset == bar.max_offset() - scrolled
+}
+
+test "an ordinary move gets the position that a precise one would have finished" {
+  var bar = bar_of(200)  // A position is 3 pixels, or 30 with precision.
+  bar.press(on_track(0))
+  bar.move(precisely(29))
+  bar.move(on_track(30))
+  expect bar.offset == 1
+  bar.move(on_track(60))
+  expect bar.offset == 11
+}
+
+test "a position that was nearly finished is forgotten once an ordinary drag takes over" {
+  var slow = bar_of(53, offset: 3)  // A position is 11 pixels, or 110 with precision.
+  slow.press(on_track(200))
+  slow.move(precisely(95))
+  var fast = copy slow
+  for pixels in 1..=6 {
+    slow.move(precisely(95 - pixels))
+    fast.move(on_track(95 - pixels))
+    expect (slow.offset == 2) == (pixels >= 5) and (fast.offset == 2) == (pixels >= 6)
+  }
+}
+
+type DragStep = move(i8) | move_precisely(i8, u8) | overshoot(Bool) | scroll(i8) | resize(Content)
+
+table Content | length: Int {
+  tiny        | 53
+  short       | 200
+  long        | 2000
+  enormous    | billion
+}
+
+test "after any drag, a stroke of many moves is no longer with precision than without" (
+  steps: List<DragStep>,
+  aside: u8,
+) {
+  var bar = bar_of(each(Content.all).length, offset: 100), y = bar.thumb().y
+  bar.press(on_track(y))
+
+  // A precise stroke may finish a position that earlier precise moves began.
+  var head_start = 0
+  for step in steps.first_items(20) {
+    match step {
+      :move(pixels) => {
+        y += pixels
+        bar.move(on_track(y))
+      }
+      :move_precisely(pixels, x) => {
+        y += pixels
+        bar.move(precisely(y, x))
+        head_start = 1
+      }
+      :overshoot(is_forward) => {
+        y += if is_forward { 650 } else { -650 }
+        bar.move(on_track(y))
+      }
+      :scroll(distance) => bar.scroll_by(distance)
+      :resize(content) => bar.set_content(content.length, 50)
+    }
+
+    for stride in [-7, -1, 1, 7] {
+      var fast = copy bar, slow = copy bar
+      for moves in 1..=100 {
+        fast.move(on_track(y + stride * moves))
+        slow.move(precisely(y + stride * moves, aside))
+        expect (slow.offset - bar.offset).abs() <= (fast.offset - bar.offset).abs() + head_start
+      }
+    }
+  }
+}
