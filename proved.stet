@@ -14,6 +14,35 @@ pub fn grab_and_let_go(edit bar: Scrollbar, pointer: Pointer, later: Duration) -
   (bar.offset, bar.thumb()) == before
 }
 
+// An ordinary drag keeps the same spot of the thumb under the pointer, until it gets to an end.
+// Content with fewer offsets than the thumb has pixels to travel snaps to those offsets instead.
+pub fn drag_from_grab(edit bar: Scrollbar, grab: Pointer, to: Pointer) -> ProofOnly<Bool> {
+  claim result
+
+  if bar.hit(grab.x, grab.y) is not :thumb { return proof_only(true) }
+  (track, thumb) = (bar.track(), bar.thumb())
+  travel = (track.width - thumb.width) + (track.height - thumb.height)
+  if bar.max_offset() < travel { return proof_only(true) }
+
+  spec grabbed = bar.pixels_into_thumb(grab)
+  bar.press(grab)
+  bar.move(Pointer { ..to, is_precise: false })
+  spec slip = bar.pixels_into_thumb(to) - grabbed
+  proof_only((slip >= 0 or bar.offset == 0) and (slip <= 0 or bar.offset == bar.max_offset()))
+}
+
+// Dragging straight out and back, at either speed, restores the exact offset.
+pub fn drag_and_return(edit bar: Scrollbar, grab: Pointer, to: Pointer) -> Bool {
+  claim result
+
+  if bar.hit(grab.x, grab.y) is not :thumb or (to.x != grab.x and to.y != grab.y) { return true }
+  before = bar.offset
+  bar.press(grab)
+  bar.move(to)
+  bar.release(Pointer { ..to, x: grab.x, y: grab.y })
+  bar.offset == before
+}
+
 // Whatever came before it, a precision move ends between the start and where an ordinary one would.
 pub fn drag_at_both_speeds(bar: Scrollbar, to: Pointer) -> Bool {
   claim result

@@ -481,6 +481,12 @@ internal spec fn Scrollbar.is_paging_toward(
     and @side_of_thumb(held.pointer) != if is_forward { -1 } else { 1 }
 }
 
+// How far along the bar the pointer is from the thumb's first pixel.
+internal spec fn Scrollbar.pixels_into_thumb(self, pointer: Pointer) -> Int {
+  point = Rect { x: pointer.x, y: pointer.y, width: 1, height: 1 }
+  @layout.along(point).0 - @layout.along(@thumb()).0
+}
+
 // This is -1 if the pointer is before the thumb's rectangle, 0 if it's on it, and 1 if it's after.
 spec fn Scrollbar.side_of_thumb(self, pointer: Coordinate) -> Int {
   (start, length) = @layout.along(@thumb())

@@ -41,6 +41,13 @@ pub fn Drag.move(
   claim result <= scale.max_offset() and @anchor_offset <= scale.max_offset()
   claim precision == 0 or is_slow_enough(scale, precision, pixel - old @pixel, result - offset)
 
+  // The first move keeps the grab as its anchor, and takes on any speed at once.
+  claim if old self == Drag(old @pixel, offset) and pixel != old @pixel {
+    self == Drag { ..old self, pixel, precision }
+      and (precision > 0 or result == dragged(scale, offset, pixel - old @pixel))
+      and (precision == 0 or result == @offset_under_pointer(scale))
+  }
+
   if pixel == @pixel { return offset }
   if precision == @precision { return @follow(scale, offset, pixel) }
 
@@ -156,6 +163,9 @@ fn Drag.offset_under_pointer(self, scale: Scale) -> Position {
 
 fn dragged(scale: Scale, offset: Position, distance: Distance) -> Position {
   require offset <= scale.max_offset()
+
+  claim if distance > 0 { result >= offset }
+  claim if distance < 0 { result <= offset }
 
   scale.offset_at(scale.thumb_start(offset) + distance)
 }

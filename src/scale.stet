@@ -60,6 +60,7 @@ pub fn Scale.thumb_start(self, offset: Position) -> Int {
 // The offset that puts the thumb's first pixel as near to `pixel` as it can go.
 pub fn Scale.offset_at(self, pixel: Int) -> Position {
   claim result <= @max_offset()
+  claim if @max_offset() >= @travel() { @thumb_start(result) == pixel.clamp(0, @travel()) }
 
   if pixel <= 0 { return 0 }
   travel = @travel()
