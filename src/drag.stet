@@ -186,9 +186,6 @@ fn dragged_precisely(
 
   pixels = stretched_travel(scale, precision)
   positions = i128(distance.abs()) * scale.max_offset() / pixels
-  prove precision == 0
-    or precise_scroll(scale, precision, distance)
-      == if distance > 0 { positions } else { -positions }
   proof drag_covers(scale, offset, distance, positions)
   scale.nearest_offset(if distance > 0 { offset + positions } else { offset - positions })
 }
@@ -207,7 +204,6 @@ fn stretched_travel(scale: Scale, precision: Precision) -> Int {
     invariant pixels == scale.travel() * Int(10).power(done) and pixels <= longest
 
     proof power_grows_with_exponent(10, done + 1, precision)
-    prove scale.travel() * Int(10).power(precision) >= 10 * pixels
     if pixels > longest / slowdown { return longest }
     pixels *= slowdown
   }
@@ -240,12 +236,6 @@ proof fn keeps_pace(scale: Scale, precision: Precision, from: Int, to: Int, posi
   claim if 0 < positions <= gap or gap <= positions < 0 {
     is_slow_enough(scale, precision, to - from, positions)
   }
-
-  last = scale.max_offset()
-  if last > 0 {
-    quotients_keep_gap(from * last, to * last, pixels_to_cross(scale, precision), positions.abs())
-    prove (to * last - from * last).abs() == (to - from).abs() * last
-  }
 }
 
 // A move that keeps to a slower speed keeps to a faster one.
@@ -261,7 +251,6 @@ proof fn slower_is_slow_enough(
   }
 
   power_grows_with_exponent(10, fast, slow)
-  prove if fast <= slow { pixels_to_cross(scale, fast) <= pixels_to_cross(scale, slow) }
 }
 
 proof fn less_is_slow_enough(
@@ -274,13 +263,6 @@ proof fn less_is_slow_enough(
   claim if less.abs() <= more.abs() and is_slow_enough(scale, precision, pixels, more) {
     is_slow_enough(scale, precision, pixels, less)
   }
-}
-
-// Rounding two quotients toward 0 moves them less than 1 further apart.
-proof fn quotients_keep_gap(a: Int, b: Int, divisor: Int, gap: Int) {
-  require divisor > 0
-
-  claim if gap <= (b / divisor - a / divisor).abs() { (gap - 1) * divisor < (b - a).abs() }
 }
 
 // The thumb is drawn up to half a pixel from its exact place, so an ordinary drag covers at least
@@ -302,7 +284,13 @@ proof fn drag_covers(scale: Scale, offset: Position, distance: Distance, positio
   start = scale.thumb_start(offset)
   end = dragged(scale, offset, distance)
 
+  // Going back, the new offset is at most half a position after its exact place.
   if distance < 0 and start + distance > 0 {
     prove 2 * end * travel <= 2 * last * (start + distance) + travel
+  }
+
+  // Going forward, it's less than half a position before it.
+  if distance > 0 and start + distance < travel {
+    prove 2 * end * travel > 2 * last * (start + distance) - travel
   }
 }

@@ -70,14 +70,13 @@ pub fn Markers.clusters(self, scale: Scale, layout: Layout) -> List<Cluster> {
       }
     }
 
+    // They're what `cluster_of` gives for those markers.
     invariant every i in 0..done { clusters.has(@cluster_of(@in_order[i], scale, layout)) }
-    invariant every cluster in clusters {
-      @in_order.has(cluster.shown) and cluster == @cluster_of(cluster.shown, scale, layout)
-    }
-
     decreases @in_order.size - done
 
     cluster = first_cluster(@in_order[done..], scale, layout)
+
+    // No earlier marker is on this pixel, so a search from any member finds this cluster.
     prove @count_before(scale.marker_pixel(@in_order[done].position), scale) == done
     prove every i in done..done + cluster.members.size {
       @cluster_of(@in_order[i], scale, layout) == cluster
