@@ -80,8 +80,8 @@ pub fn Drag.move(
   at_new_speed
 }
 
-// Whether a move to `pixel` still wouldn't get back to the pixel that stands for `offset`, as when
-// the pointer returns from beyond an end.
+// Whether a move to `pixel` wouldn't yet get past the pixel that stands for `offset`, as when the
+// pointer returns from beyond an end.
 fn Drag.is_behind_thumb(self, scale: Scale, offset: Position, pixel: Coordinate) -> Bool {
   require offset <= scale.max_offset() and @anchor_offset <= scale.max_offset()
 

@@ -1,4 +1,4 @@
-import scrollbar { Options, Rect, Scrollbar }
+import scrollbar { BadBounds, Options, Rect, Scrollbar }
 import ./helpers { bar_of, billion, bounds }
 
 test "rectangles are in the caller's coordinates" {
@@ -75,4 +75,10 @@ test "every size and every pixel of the bounds has to fit in 32 bits" {
   expect Scrollbar(too_large, billion, 50, options) fails :out_of_range
   expect Scrollbar(Rect { x: first, y: 1, width: last, height: last }, 9, 1, options) succeeds
   expect Scrollbar(Rect { ..bounds, x: last - 15, y: last - 599 }, 9, 1, options) succeeds
+}
+
+test "a refusal says what's wrong with the bounds" {
+  expect "{BadBounds.too_short}" == "a scrollbar has to be at least 4 pixels long"
+  expect "{BadBounds.too_thin}" == "a scrollbar has to be thicker than its marker_lane"
+  expect "{BadBounds.out_of_range}" == "a scrollbar's bounds have to fit in 32 bits"
 }

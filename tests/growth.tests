@@ -85,3 +85,28 @@ test "nor does a turn of the wheel, when the pointer is beyond the start" {
   bar.move(precisely(-301))
   expect bar.offset == 90_000_000 - 100_000
 }
+
+test "a precision drag that's beyond the end still has to come back after growth" {
+  var bar = bar_of(200)  // A position is 30 pixels, so the end is at 4500.
+  bar.press(on_track(0))
+  bar.move(precisely(5000))
+  bar.set_content(201, 50)
+  bar.move(precisely(4500))
+  expect bar.offset == 150
+  bar.move(precisely(4440))
+  expect bar.offset == 148
+}
+
+test "a drag carries on from the thumb when the track or the view changes size" {
+  var bar = bar_of(1000)
+  bar.press(on_track(0))
+  bar.move(on_track(200))
+  match each(0..2) {
+    0 => bar.set_bounds(Rect { ..bounds, height: 900 })
+    else => bar.set_content(1000, 400)
+  }
+
+  y = bar.thumb().y
+  bar.move(on_track(210))
+  expect bar.thumb().y == y + 10
+}
