@@ -3,6 +3,7 @@
 ## Open questions
 - Should held paging speed up? It doesn't: each repeat is one page, so that nothing is skipped. In a billion lines, the thumb then takes many minutes to move a pixel.
 - Should a view at the end follow content that grows? It doesn't, since the text would slide away from its reader. The caller can scroll to the new end.
+- Should a precision drag scroll back at once when the pointer is beyond an end? It waits for the pointer, as an ordinary drag does, since it would otherwise be the faster one there.
 
 ## Rules that must always hold
 1. The thumb touches an end of the track when the content is at that end, and only then.

@@ -59,13 +59,34 @@ To follow a growing log, see whether `offset == max_offset()` before `set_conten
 With a million markers, test/large.stet measured about 0.1 s to add them, 3 ms for `clusters()`, 15 ms to add a batch at the very start, and microseconds for a hit or a move.
 
 ## What's proved
+These hold on either axis, wherever the bar is, and for any options.
+
+**The thumb and the bounds**
 - The thumb touches an end of the track exactly when the content is at that end.
-- The offset is never beyond the content. The thumb never runs off either end, and is at least `min_thumb` long, or the track less 2 pixels if that's shorter. It's hit just where it's drawn.
-- Grabbing the thumb and letting go without moving changes neither the offset nor the thumb.
-- A drag never scrolls against the pointer, even if the content has changed since its last move. From the same grab, a precision move goes no further than an ordinary one.
-- Paging never takes the thumb past the pointer, and scrolls nothing while the thumb is under it.
-- Every marker that's been added and not removed is in exactly one cluster. That cluster is on the marker's pixel, shares it with no other, and shows a member that none is more urgent than.
-- A change of size keeps the offset, unless it would be beyond the new end.
+- The offset is never beyond the content. The thumb is always on the track, and is at least `min_thumb` long, or the track less 2 pixels if that's shorter. It's hit just where it's drawn.
+- Bounds are refused in just the cases above, and a refusal changes nothing. The track fills the bounds, apart from the lane.
+- A change of size keeps the offset, unless it would be beyond the new end, and doesn't end a press.
+
+**Dragging**
+- Grabbing the thumb and letting go without moving changes neither the offset nor the thumb. One move straight out and one back restore the exact offset, at either speed.
+- A drag never scrolls against the pointer, even if the content has changed since its last move.
+- After any moves, changes of speed or growth, a precision move goes no further than an ordinary one would in its place. It also goes no further than its speed allows, rounded up to a whole position. Both are about one move at a time.
+- The first ordinary move after a grab keeps the same spot of the thumb under the pointer, or else stops at an end. That leaves out content with fewer offsets than the thumb has pixels to travel.
+
+**Paging**
+- A press on the track turns one page, and a tick, move or release turns those that are due by `repeat_delay` and `repeat_interval`.
+- They're whole pages, toward the pointer. They stop early only at an end of the content, or at the first page that brings the thumb under the pointer. The thumb never goes past it.
+- If the pointer and the sizes stay as they are, ticking at each `next_tick()` always gets the thumb to the pointer.
+
+**Markers**
+- Every marker that's been added and not removed is in exactly one cluster. That cluster is on the marker's pixel of the lane, shares it with no other, and shows a member that none is more urgent than.
+- A press on a drawn cluster finds it. Elsewhere in the lane, it finds the nearest within `marker_reach`, then the more urgent, and then the earlier. It never finds one that isn't drawn.
+- That press brings the shown marker to the middle of the view, or as near as the ends allow.
 
 ## What's only tested
-How far a drag scrolls at each speed and after growth, when pages repeat and that they get to the pointer, which cluster a press picks and where it scrolls to, how ties are broken, the thumb's proportional size and place, where rectangles lie across the bar, and which bounds are refused.
+- That a precision drag is as fast as its speed, and that small moves add up.
+- How far an ordinary drag scrolls in short content, and after its first move, a change of speed or growth.
+- That a whole stroke of many moves is no longer with precision than without. It may lead by one position, if earlier precise moves had begun that one.
+- The thumb's proportional size and place.
+- Which of several equally urgent markers is shown, and the order of those at one position.
+- Which reason is given for refusing bounds.
