@@ -85,8 +85,8 @@ pub fn Drag.move(
 fn Drag.is_behind_thumb(self, scale: Scale, offset: Position, pixel: Coordinate) -> Bool {
   require offset <= scale.max_offset() and @anchor_offset <= scale.max_offset()
 
-  thumb = @anchor_pixel + @distance_to(scale, offset)
-  if pixel > @pixel { pixel <= thumb } else { pixel >= thumb }
+  (to_pointer, to_thumb) = (pixel - @anchor_pixel, @distance_to(scale, offset))
+  if pixel > @pixel { to_pointer <= to_thumb } else { to_pointer >= to_thumb }
 }
 
 // Moves the pointer at the drag's own speed, and returns the new offset.
