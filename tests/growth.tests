@@ -110,3 +110,17 @@ test "a drag carries on from the thumb when the track or the view changes size" 
   bar.move(on_track(210))
   expect bar.thumb().y == y + 10
 }
+
+test "growth doesn't make an ordinary drag jump by the pixels that had scrolled nothing" {
+  // The pointer is beyond the end, or there was nothing to scroll yet.
+  (length, y, thumb) = each((billion, 700, 288), (10, 300, 0))
+  var bar = bar_of(length)
+  bar.press(on_track(0))
+  bar.move(on_track(y))
+  bar.set_content(2 * billion, 50)
+  expect bar.thumb().y == thumb
+  for pixels in 1..=3 {
+    bar.move(on_track(y + pixels))
+    expect bar.thumb().y == thumb + pixels
+  }
+}
