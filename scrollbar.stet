@@ -7,7 +7,7 @@ pub module
 
 must only panic explicitly
 
-import ./src/drag { Drag, Precision, is_slow_enough }
+import ./src/drag { Drag, Precision, is_no_jump, is_slow_enough }
 import ./src/layout { Layout }
 import ./src/markers { Markers, are_apart, distance_from, is_preferred, stands_for_members }
 import ./src/paging { Direction, Paging, page_toward }
@@ -396,14 +396,15 @@ spec fn Scrollbar.is_centered_on(self, position: Position) -> Bool {
     and (position <= middle or @offset == @max_offset())
 }
 
-// A drag only scrolled the way that the pointer went, and slowly if it was asked to. Paging went
-// toward where the pointer had been.
+// A drag only scrolled the way that the pointer went, no further than it, and slowly if it was
+// asked to. Paging went toward where the pointer had been.
 spec fn obeyed(pointer: Pointer, before: Scrollbar, after: Scrollbar) -> Bool {
   to = before.layout.coordinate(pointer.x, pointer.y)
   match before.gesture {
     :idle => after.offset == before.offset
     :dragging(held) => (to > held.pixel or after.offset <= before.offset)
       and (to < held.pixel or after.offset >= before.offset)
+      and is_no_jump(before.scale, to - held.pixel, before.offset, after.offset)
       and (not pointer.is_precise
         or is_slow_enough(
           before.scale,

@@ -39,6 +39,7 @@ pub fn Drag.move(
   require offset <= scale.max_offset() and @anchor_offset <= scale.max_offset()
 
   claim result <= scale.max_offset() and @anchor_offset <= scale.max_offset()
+  claim is_no_jump(scale, pixel - old @pixel, offset, result)
   claim precision == 0 or is_slow_enough(scale, precision, pixel - old @pixel, result - offset)
 
   // The first move keeps the grab as its anchor, and takes on any speed at once.
@@ -211,8 +212,16 @@ fn stretched_travel(scale: Scale, precision: Precision) -> Int {
   pixels
 }
 
-// A precision drag that went this many pixels scrolled no faster than its speed. The last position
-// may be one that earlier moves had begun.
+// Between two offsets, the thumb went no further than this many pixels. Where a position is longer
+// than a pixel, that's rounded up to a whole position.
+pub spec fn is_no_jump(scale: Scale, pixels: Int, from: Position, to: Position) -> Bool {
+  if max(from, to) > scale.max_offset() { return false }
+  if scale.max_offset() < scale.travel() { return is_slow_enough(scale, 0, pixels, to - from) }
+  (scale.thumb_start(to) - scale.thumb_start(from)).abs() <= pixels.abs()
+}
+
+// A drag that went this many pixels scrolled no faster than its speed. The last position may be one
+// that earlier moves had begun.
 pub spec fn is_slow_enough(scale: Scale, precision: Int, pixels: Int, positions: Int) -> Bool {
   positions == 0
     or (positions.abs() - 1) * pixels_to_cross(scale, precision) < pixels.abs() * scale.max_offset()
