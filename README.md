@@ -70,6 +70,7 @@ These hold on either axis, wherever the bar is, and for any options.
 **Dragging**
 - Grabbing the thumb and letting go without moving changes neither the offset nor the thumb. One move straight out and one back restore the exact offset, at either speed.
 - A drag never scrolls against the pointer, even if the content has changed since its last move.
+- No move takes the thumb further than the pointer went, whatever came before it. Where a position is longer than a pixel, that's rounded up to a whole position.
 - After any moves, changes of speed or growth, a precision move goes no further than an ordinary one would in its place. It also goes no further than its speed allows, rounded up to a whole position. Both are about one move at a time.
 - The first ordinary move after a grab keeps the same spot of the thumb under the pointer, or else stops at an end. That leaves out content with fewer offsets than the thumb has pixels to travel.
 
@@ -85,7 +86,7 @@ These hold on either axis, wherever the bar is, and for any options.
 
 ## What's only tested
 - That a precision drag is as fast as its speed, and that small moves add up.
-- How far an ordinary drag scrolls in short content, and after its first move, a change of speed or growth.
+- That an ordinary drag scrolls far enough in short content, and after its first move, a change of speed or growth.
 - That a whole stroke of many moves is no longer with precision than without. It may lead by one position, if earlier precise moves had begun that one.
 - The thumb's proportional size and place.
 - Which of several equally urgent markers is shown, and the order of those at one position.

@@ -5,7 +5,7 @@
 // grabbed, out of the millions that may share it.
 
 import ./layout { Coordinate }
-import ./scale { Position, Scale, most_pixels }
+import ./scale { Position, Scale, most_pixels, thumb_keeps_gap }
 
 // How many times the drag is slowed by `slowdown`. An ordinary drag's is 0.
 pub type Precision = Int where it >= 0
@@ -93,20 +93,25 @@ fn Drag.is_behind_thumb(self, scale: Scale, offset: Position, pixel: Coordinate)
 // Moves the pointer at the drag's own speed, and returns the new offset.
 fn Drag.follow(edit self, scale: Scale, offset: Position, pixel: Coordinate) -> Position {
   require offset <= scale.max_offset() and @anchor_offset <= scale.max_offset()
+  require pixel != @pixel
 
   claim result <= scale.max_offset() and @anchor_offset <= scale.max_offset()
+  claim is_no_jump(scale, pixel - old @pixel, offset, result)
   claim @precision == 0 or is_slow_enough(scale, @precision, pixel - old @pixel, result - offset)
 
-  is_forward = pixel > @pixel
+  distance = pixel - @pixel
 
-  // After growth, pixels that scrolled nothing may stand for millions of positions. An ordinary
-  // drag catches up with the pointer, but that would spoil a precise one.
-  if @precision > 0 {
-    owed = @offset_under_pointer(scale) - offset
-    if (if is_forward { owed > 0 } else { owed < 0 }) {
-      (@anchor_pixel, @anchor_offset) = (@pixel, offset)
-    }
+  // After growth, pixels that scrolled nothing may stand for millions of positions. To make them up
+  // would lose the reader's place.
+  owed = @offset_under_pointer(scale) - offset
+  is_lagging = if distance > 0 { owed > 0 } else { owed < 0 }
+  if is_lagging and @precision == 0 {
+    // The anchor stays, so that the thumb still waits for a pointer that's on its way back.
+    @pixel = pixel
+    return nudged(scale, offset, distance)
   }
+
+  if is_lagging { (@anchor_pixel, @anchor_offset) = (@pixel, offset) }
 
   spec from = @pixel - @anchor_pixel
   @pixel = pixel
@@ -115,7 +120,9 @@ fn Drag.follow(edit self, scale: Scale, offset: Position, pixel: Coordinate) -> 
   // back, and doesn't run against it.
   wanted = @offset_under_pointer(scale)
   proof keeps_pace(scale, @precision, from, pixel - @anchor_pixel, wanted - offset)
-  if is_forward { max(wanted, offset) } else { min(wanted, offset) }
+  proof ordinary_is_no_jump(scale, @anchor_offset, from, pixel - @anchor_pixel, offset)
+  proof precision_is_no_jump(scale, @precision, distance, offset, wanted)
+  if distance > 0 { max(wanted, offset) } else { min(wanted, offset) }
 }
 
 // Moves the anchor to `new_offset`, after a change that the pointer didn't make. `scale` and
@@ -169,6 +176,16 @@ fn dragged(scale: Scale, offset: Position, distance: Distance) -> Position {
   claim if distance < 0 { result <= offset }
 
   scale.offset_at(scale.thumb_start(offset) + distance)
+}
+
+// Drags by at least one position, or else small moves would get nowhere in short content.
+fn nudged(scale: Scale, offset: Position, distance: Distance) -> Position {
+  require offset <= scale.max_offset()
+
+  claim is_no_jump(scale, distance, offset, result)
+
+  moved = dragged(scale, offset, distance)
+  if moved != offset { moved } else { scale.nearest_offset(i128(offset) + distance.sign()) }
 }
 
 fn dragged_precisely(
@@ -244,6 +261,71 @@ proof fn keeps_pace(scale: Scale, precision: Precision, from: Int, to: Int, posi
 
   claim if 0 < positions <= gap or gap <= positions < 0 {
     is_slow_enough(scale, precision, to - from, positions)
+  }
+}
+
+// An ordinary drag doesn't jump from any offset that's between two distances from its anchor.
+proof fn ordinary_is_no_jump(
+  scale: Scale,
+  anchor: Position,
+  from: Distance,
+  to: Distance,
+  offset: Position,
+) {
+  require max(anchor, offset) <= scale.max_offset()
+
+  spec start = if from == 0 { anchor } else { dragged(scale, anchor, from) }
+  spec end = if to == 0 { anchor } else { dragged(scale, anchor, to) }
+
+  claim if min(start, end) <= offset <= max(start, end) {
+    is_no_jump(scale, to - from, offset, end)
+  }
+
+  (travel, last) = (scale.travel(), scale.max_offset())
+  if last > 0 {
+    first = (scale.thumb_start(anchor) + from).clamp(0, travel)
+    second = (scale.thumb_start(anchor) + to).clamp(0, travel)
+    if last < travel {
+      prove scale.offset_at(scale.thumb_start(anchor)) == anchor
+      prove -travel < 2 * (start * travel - last * first) <= travel
+      prove -travel < 2 * (end * travel - last * second) <= travel
+      prove (second - first).abs() * last <= (to - from).abs() * last
+      prove ((end - start).abs() - 1) * travel < (to - from).abs() * last
+      prove pixels_to_cross(scale, 0) == travel
+      less_is_slow_enough(scale, 0, to - from, end - start, end - offset)
+    } else {
+      prove scale.thumb_start(start) == first and scale.thumb_start(end) == second
+      if start != offset {
+        thumb_keeps_gap(scale, min(start, offset), max(start, offset), travel)
+      }
+
+      if end != offset {
+        thumb_keeps_gap(scale, min(end, offset), max(end, offset), travel)
+      }
+    }
+  }
+}
+
+// A precision drag is too slow to get ahead of the pointer.
+proof fn precision_is_no_jump(
+  scale: Scale,
+  precision: Precision,
+  pixels: Distance,
+  from: Position,
+  to: Position,
+) {
+  require max(from, to) <= scale.max_offset()
+
+  claim if precision > 0 and is_slow_enough(scale, precision, pixels, to - from) {
+    is_no_jump(scale, pixels, from, to)
+  }
+
+  slower_is_slow_enough(scale, 0, precision, pixels, to - from)
+  slower_is_slow_enough(scale, 1, precision, pixels, to - from)
+  (travel, last) = (scale.travel(), scale.max_offset())
+  if from != to and last >= travel and is_slow_enough(scale, 1, pixels, to - from) {
+    prove travel * (to - from).abs() <= pixels.abs() * last
+    thumb_keeps_gap(scale, min(from, to), max(from, to), pixels.abs())
   }
 }
 

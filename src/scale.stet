@@ -59,8 +59,13 @@ pub fn Scale.thumb_start(self, offset: Position) -> Int {
 
 // The offset that puts the thumb's first pixel as near to `pixel` as it can go.
 pub fn Scale.offset_at(self, pixel: Int) -> Position {
+  spec on_track = pixel.clamp(0, @travel())
+
   claim result <= @max_offset()
-  claim if @max_offset() >= @travel() { @thumb_start(result) == pixel.clamp(0, @travel()) }
+  claim if @max_offset() >= @travel() { @thumb_start(result) == on_track }
+  claim if @max_offset() > 0 {
+    -@travel() < 2 * (result * @travel() - @max_offset() * on_track) <= @travel()
+  }
 
   if pixel <= 0 { return 0 }
   travel = @travel()
@@ -105,6 +110,20 @@ pub proof fn page_leaves_no_gap(scale: Scale, near: Position, far: Position) {
     prove travel * scale.page <= thumb * scale.max_offset()
     rounding_keeps_gap(travel, near, far, scale.max_offset(), thumb)
   }
+}
+
+// Offsets that are at most `gap` pixels apart are drawn in order, and no further apart than that.
+pub proof fn thumb_keeps_gap(scale: Scale, near: Position, far: Position, gap: Position) {
+  require near < far <= scale.max_offset()
+  require scale.travel() * (far - near) <= gap * scale.max_offset()
+
+  claim 0 <= scale.thumb_start(far) - scale.thumb_start(near) <= gap
+
+  (travel, last) = (scale.travel(), scale.max_offset())
+  prove gap >= 1
+  prove share_of(travel, near, last) <= share_of(travel, far, last)
+  prove share_of(travel, 0, last) == 0 and share_of(travel, last, last) == travel
+  rounding_keeps_gap(travel, near, far, last, gap)
 }
 
 // Two shares that are at most a whole number apart are no further apart once they're rounded.

@@ -124,3 +124,14 @@ test "growth doesn't make an ordinary drag jump by the pixels that had scrolled 
     expect bar.thumb().y == thumb + pixels
   }
 }
+
+test "in short content, the smallest move still brings a thumb that lags a position nearer" {
+  var bar = bar_of(60)
+  bar.press(on_track(0))
+  bar.move(on_track(700))
+  bar.set_content(70, 50)  // A position is over 8 pixels.
+  for pixels in 1..=12 {
+    bar.move(on_track(700 + pixels))
+    expect bar.offset == min(10 + pixels, 20)
+  }
+}
