@@ -135,3 +135,17 @@ test "in short content, the smallest move still brings a thumb that lags a posit
     expect bar.offset == min(10 + pixels, 20)
   }
 }
+
+test "a log that grows by a line at each event doesn't slide the thumb from under the pointer" {
+  var bar = bar_of(billion)
+  bar.press(on_track(0))
+  for y in 1..=700 {
+    bar.set_content(billion + y, 50)
+    bar.move(on_track(y))
+  }
+
+  bar.move(on_track(650))
+  expect bar.offset == bar.max_offset()
+  bar.move(on_track(300))
+  expect bar.thumb().y == 300
+}
