@@ -149,3 +149,37 @@ test "a log that grows by a line at each event doesn't slide the thumb from unde
   bar.move(on_track(300))
   expect bar.thumb().y == 300
 }
+
+type StepBeyond = move(u8) | inch_on | add_a_line | grow(u32) | scroll(i32)
+
+test "whatever happens while the pointer is beyond an end, it comes back to the spot it grabbed" (
+  steps: List<StepBeyond>,
+) {
+  // The thumb is held by its eighth pixel, so it's at an end when the pointer is at `end`.
+  (end, outward) = each((7, -1), (583, 1))
+  var bar = bar_of(billion, offset: billion / 2), length = billion, y = end + outward * each(0, 90)
+  bar.press(on_track(bar.thumb().y + 7))
+  bar.move(on_track(y))
+  for step in steps {
+    match step {
+      :move(pixels) => y = end + outward * pixels
+      :inch_on => y += outward
+      :add_a_line => length += 1
+      :grow(lines) => length += lines
+      :scroll(distance) => bar.scroll_by(distance)
+    }
+
+    bar.set_content(length, 50)
+    before = bar.offset
+    bar.move(on_track(y))
+    expect (bar.offset - before) * outward >= 0
+  }
+
+  // The thumb waits for the pointer, and then goes with it.
+  waiting = bar.thumb().y
+  for pixels in 0..=576 {
+    y = end - outward * pixels
+    bar.move(on_track(y))
+    expect bar.thumb().y == if outward > 0 { min(waiting, y - 7) } else { max(waiting, y - 7) }
+  }
+}
