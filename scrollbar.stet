@@ -196,7 +196,7 @@ fn Scrollbar.update(edit self, new_layout: Layout, new_scale: Scale, offset: Pos
     and new_layout.marker_thickness == @options.marker_lane
 
   if edit @gesture is :dragging(held) and (new_scale != @scale or offset != @offset) {
-    held.carry_over(@scale, @offset, offset)
+    held.carry_over(@scale, @offset, new_scale, offset)
   }
 
   @layout = new_layout

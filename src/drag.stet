@@ -131,14 +131,37 @@ fn Drag.follow(edit self, scale: Scale, offset: Position, pixel: Coordinate) -> 
 // The new anchor is the pixel that stood for `offset`, and not the pointer's. That keeps any
 // movement that hasn't scrolled yet, so a slow drag doesn't stall in content that grows every
 // frame.
-pub fn Drag.carry_over(edit self, scale: Scale, offset: Position, new_offset: Position) {
+pub fn Drag.carry_over(
+  edit self,
+  scale: Scale,
+  offset: Position,
+  new_scale: Scale,
+  new_offset: Position,
+) {
   require offset <= scale.max_offset() and @anchor_offset <= scale.max_offset()
+  require new_offset <= new_scale.max_offset()
 
   claim @anchor_offset == new_offset and @pixel == old @pixel
 
-  pixel = @anchor_pixel + @distance_to(scale, offset)
+  var pixel = @anchor_pixel + @distance_to(scale, offset)
+
+  // At an end, the pointer keeps its spot on the thumb instead. Each new line takes the thumb a
+  // whole pixel off the end, and those would add up.
+  if @precision == 0 and @has_reached_an_end(scale) {
+    pixel += new_scale.thumb_start(new_offset) - scale.thumb_start(offset)
+  }
+
   @anchor_pixel = Int(pixel.clamp(-most_pixels - 1, most_pixels))  // No pointer can go further.
   @anchor_offset = new_offset
+}
+
+// Whether the pointer has left the anchor, and gone as far as an end of the content or beyond it.
+fn Drag.has_reached_an_end(self, scale: Scale) -> Bool {
+  require @anchor_offset <= scale.max_offset()
+
+  distance = @pixel - @anchor_pixel
+  (distance < 0 and distance <= @distance_to(scale, 0))
+    or (distance > 0 and distance >= @distance_to(scale, scale.max_offset()))
 }
 
 // How far from the anchor the pointer has to be to scroll to an offset.

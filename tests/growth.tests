@@ -157,12 +157,12 @@ test "whatever happens while the pointer is beyond an end, it comes back to the 
 ) {
   // The thumb is held by its eighth pixel, so it's at an end when the pointer is at `end`.
   (end, outward) = each((7, -1), (583, 1))
-  var bar = bar_of(billion, offset: billion / 2), length = billion, y = end + outward * each(0, 90)
+  var bar = bar_of(billion, offset: billion / 2), length = billion, y = end + outward * each(1, 90)
   bar.press(on_track(bar.thumb().y + 7))
   bar.move(on_track(y))
   for step in steps {
     match step {
-      :move(pixels) => y = end + outward * pixels
+      :move(pixels) => y = end + outward * (1 + Int(pixels))
       :inch_on => y += outward
       :add_a_line => length += 1
       :grow(lines) => length += lines
@@ -182,4 +182,14 @@ test "whatever happens while the pointer is beyond an end, it comes back to the 
     bar.move(on_track(y))
     expect bar.thumb().y == if outward > 0 { min(waiting, y - 7) } else { max(waiting, y - 7) }
   }
+}
+
+test "a pointer that's just at the start carries on from the wheel, as a new grab there does" {
+  var bar = bar_of(billion, offset: billion / 2)
+  bar.press(on_track(bar.thumb().y + 7))
+  bar.move(on_track(7))
+  bar.set_content(billion + 1, 50)
+  bar.scroll_by(1)
+  bar.move(on_track(8))
+  expect bar.thumb().y == 2
 }
