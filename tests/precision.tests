@@ -145,3 +145,12 @@ test "after any drag, a stroke of many moves is no longer with precision than wi
     }
   }
 }
+
+test "a precision drag still waits if the pointer first goes further beyond the end" {
+  var bar = bar_of(length)
+  bar.press(on_track(0))
+  bar.move(on_track(700))
+  bar.move(precisely(701))
+  bar.move(precisely(650))
+  expect bar.offset == bar.max_offset()
+}
