@@ -154,3 +154,17 @@ test "a precision drag still waits if the pointer first goes further beyond the 
   bar.move(precisely(650))
   expect bar.offset == bar.max_offset()
 }
+
+test "once a drag is beyond an end, no moves out there scroll, at any speeds" (
+  moves: List<(u8, u8, Bool)>,
+) {
+  (edge, outward) = each((0, -1), (600, 1))
+  var bar = bar_of(each(Content.all).length, offset: 2)
+  bar.press(on_track(bar.thumb().y))
+  bar.move(on_track(edge + outward * 100))
+  for (pixels, x, is_precise) in moves {
+    y = edge + outward * pixels
+    bar.move(if is_precise { precisely(y, x) } else { on_track(y) })
+    expect bar.offset == if outward > 0 { bar.max_offset() } else { 0 }
+  }
+}
