@@ -55,13 +55,15 @@ pub fn Drag.move(
   // The new speed applies to this move alone, or else the content would jump.
   var changed = Drag { ..Drag(@pixel, offset), precision }
   is_behind = @is_behind_thumb(scale, offset, pixel)
+  was_at_end = @has_reached_an_end(scale)
   at_new_speed = changed.follow(scale, offset, pixel)
   at_old_speed = @follow(scale, offset, pixel)
 
   // The new anchor forgets the pixels that haven't scrolled anything. If that would let the slower
   // speed outrun the faster, the change waits for a later move.
   gain = (at_new_speed - offset).abs() - (at_old_speed - offset).abs()
-  must_wait = if precision < @precision { gain < 0 } else { gain > 0 or (gain == 0 and is_behind) }
+  has_slack = is_behind or (was_at_end and @has_reached_an_end(scale))
+  must_wait = if precision < @precision { gain < 0 } else { gain > 0 or (gain == 0 and has_slack) }
   proof slower_is_slow_enough(
     scale,
     precision,
