@@ -168,3 +168,10 @@ test "once a drag is beyond an end, no moves out there scroll, at any speeds" (
     expect bar.offset == if outward > 0 { bar.max_offset() } else { 0 }
   }
 }
+
+test "small moves add up for a hand that drifts to the side" {
+  var bar = bar_of(100)  // With precision, a position is 60 pixels, however far aside.
+  bar.press(on_track(0))
+  for y in 1..=300 { bar.move(precisely(y, x: -y)) }
+  expect bar.offset == 5
+}
