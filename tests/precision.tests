@@ -175,3 +175,25 @@ test "small moves add up for a hand that drifts to the side" {
   for y in 1..=300 { bar.move(precisely(y, x: -y)) }
   expect bar.offset == 5
 }
+
+test "while its speed stays the same, a precision drag's path makes no difference" (
+  moves: List<(i8, u8)>,
+) {
+  // From `aside` outward, each of these has one speed, and takes `pixels` to cross.
+  (content, aside, pixels) = each(
+    (53, 0, 330),
+    (200, 0, 4500),
+    (2000, 0, 5760),
+    (20_000, 32, 19_950),
+    (length, 160, 576_000_000),
+  )
+
+  var bar = bar_of(content, offset: 2), distance = 0
+  (grab, last) = (bar.thumb().y, content - 50)
+  bar.press(on_track(grab))
+  for (along, further_aside) in moves {
+    distance += along
+    bar.move(precisely(grab + distance, x: -aside - further_aside))
+    expect bar.offset == (2 + distance * last / pixels).clamp(0, last)
+  }
+}
