@@ -50,7 +50,7 @@ pub fn Drag.move(
   }
 
   if pixel == @pixel { return offset }
-  if precision == @precision { return @follow(scale, offset, pixel) }
+  if is_same_speed(scale, precision, @precision) { return @follow(scale, offset, pixel) }
 
   // The new speed applies to this move alone, or else the content would jump.
   var changed = Drag { ..Drag(@pixel, offset), precision }
@@ -231,6 +231,12 @@ fn dragged_precisely(
   positions = i128(distance.abs()) * scale.max_offset() / pixels
   proof drag_covers(scale, offset, distance, positions)
   scale.nearest_offset(if distance > 0 { offset + positions } else { offset - positions })
+}
+
+// All the steps from the slowest outward have one speed.
+fn is_same_speed(scale: Scale, one: Precision, other: Precision) -> Bool {
+  if one == 0 or other == 0 or scale.max_offset() == 0 { return one == other }
+  stretched_travel(scale, one) == stretched_travel(scale, other)
 }
 
 // How many pixels a precision drag takes to cross the content. After the first slowdown, it stops
