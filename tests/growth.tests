@@ -193,3 +193,14 @@ test "a pointer that's just at the start carries on from the wheel, as a new gra
   bar.move(on_track(8))
   expect bar.thumb().y == 2
 }
+
+test "a slow drag doesn't stall when it's growth that finishes a position" {
+  var bar = bar_of(100)  // With precision, a position is 60 pixels at first, and 30 at the last.
+  bar.press(on_track(0))
+  for y in 1..=100 {
+    bar.set_content(100 + y, 50)
+    bar.move(precisely(y))
+  }
+
+  expect bar.offset == 2
+}
