@@ -204,3 +204,20 @@ test "a slow drag doesn't stall when it's growth that finishes a position" {
 
   expect bar.offset == 2
 }
+
+test "in content that grows or flickers, a precision drag keeps at least half of its speed" {
+  // Lines are added at each event, and taken away again after `period` events.
+  (lines, period, way) = (each(1, 15, 100), each(2, 3, 1000), each(-1, 1))
+  for length in 100..=12_000 by 20 {
+    var bar = bar_of(length, offset: (length - 50) / 2)
+    (start, grab) = (bar.offset, bar.thumb().y)
+    bar.press(on_track(grab))
+    var steady = copy bar
+    for pixels in 1..=100 {
+      bar.set_content(length + lines * (pixels % period), 50)
+      bar.move(precisely(grab + way * pixels))
+      steady.move(precisely(grab + way * pixels))
+      expect (bar.offset - start) * way >= (steady.offset - start) * way / 2
+    }
+  }
+}
