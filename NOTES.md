@@ -20,7 +20,7 @@
 - Dragging back to the grab's pixel restores the exact offset, unless the speed, a size or the offset was changed in between.
 - Changing a drag's speed never makes the content jump, so the pointer may end up away from the thumb. The change waits for a later move if the slower speed would otherwise outrun the faster. So a pointer that's beyond an end has to come back before a slower drag scrolls, unless that drag has since scrolled on into new content.
 - Growth during a drag moves the thumb away from the pointer, and the drag carries on from where the thumb is. But an ordinary drag that's beyond an end keeps its spot on the thumb, so on the way back, the thumb waits for the pointer.
-- Pixels that scrolled nothing, such as those beyond an end, may have room to scroll after growth or a turn of the wheel. No drag jumps to make them up. In short content, an ordinary one then scrolls at least a position with each move that way.
+- Pixels that scrolled nothing, such as those beyond an end, may have room to scroll after growth or a turn of the wheel. No drag jumps to make them up. The next move that way scrolls at least one position, as does each ordinary move while the thumb still lags.
 - Paging turns whole pages, and never reverses during a press. It ignores how far aside the pointer is, and starts again if the pointer moves on or the content grows.
 - A late tick, move or release turns all the pages that were due. A time that goes backward turns none.
 - Of equally urgent markers, a cluster shows the earliest in the content, and then the first that was added.

@@ -118,6 +118,11 @@ fn Drag.follow(edit self, scale: Scale, offset: Position, pixel: Coordinate) -> 
   spec from = @pixel - @anchor_pixel
   @pixel = pixel
 
+  // One of those positions is kept, or else a slow drag would stall whenever growth finished one.
+  if is_lagging and @offset_under_pointer(scale) == offset {
+    (@anchor_pixel, @anchor_offset) = (pixel, offset + distance.sign())
+  }
+
   // After a change of scale, the pointer may be ahead of the thumb. The thumb waits for it to come
   // back, and doesn't run against it.
   wanted = @offset_under_pointer(scale)
