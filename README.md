@@ -64,6 +64,7 @@ These hold on either axis, wherever the bar is, and for any options.
 **The thumb and the bounds**
 - The thumb touches an end of the track exactly when the content is at that end.
 - The offset is never beyond the content. The thumb is always on the track, and is at least `min_thumb` long, or the track less 2 pixels if that's shorter. It's hit just where it's drawn.
+- Between `min_thumb` and the track less 2 pixels, the thumb's length is the view's share of the track, rounded up. It's always within a pixel of its exact place.
 - Bounds are refused in just the cases above, and a refusal changes nothing. The track fills the bounds, apart from the lane.
 - A change of size keeps the offset, unless it would be beyond the new end, and doesn't end a press.
 
@@ -88,6 +89,5 @@ These hold on either axis, wherever the bar is, and for any options.
 - That a precision drag is as fast as its speed, and that small moves add up.
 - That an ordinary drag scrolls far enough in short content, and after its first move, a change of speed or growth.
 - That a whole stroke of many moves is no longer with precision than without. It may lead by one position, if earlier precise moves had begun that one.
-- The thumb's proportional size and place.
 - Which of several equally urgent markers is shown, and the order of those at one position.
 - Which reason is given for refusing bounds.

@@ -143,6 +143,14 @@ pub fn Scrollbar.thumb(self) -> Rect {
   claim (start == 0) == (@offset == 0)
   claim (start + length == @layout.length) == (@offset == @max_offset())
 
+  // Between its limits, its length is the view's share of the track, rounded up.
+  spec share = @layout.length * @scale.page
+  claim length <= @options.min_thumb or (length - 1) * @scale.length < share
+  claim length >= @layout.length - 2 or length * @scale.length >= share
+
+  // It's within a pixel of the offset's share of its travel.
+  claim (start * @max_offset() - (@layout.length - length) * @offset).abs() <= @max_offset()
+
   @layout.track_rect(@scale.thumb_start(@offset), @scale.thumb_length())
 }
 
