@@ -255,6 +255,7 @@ fn stretched_travel(scale: Scale, precision: Precision) -> Int {
   var pixels = slowdown * scale.travel()
   longest = max(pixels, scale.max_offset())
   for done in 1..precision {
+    // No step so far has got to the slowest speed.
     invariant pixels == scale.travel() * Int(10).power(done) and pixels <= longest
 
     proof power_grows_with_exponent(10, done + 1, precision)
@@ -322,14 +323,15 @@ proof fn ordinary_is_no_jump(
     first = (scale.thumb_start(anchor) + from).clamp(0, travel)
     second = (scale.thumb_start(anchor) + to).clamp(0, travel)
     if last < travel {
+      // Both are within half a position of their pixels.
       prove scale.offset_at(scale.thumb_start(anchor)) == anchor
       prove -travel < 2 * (start * travel - last * first) <= travel
       prove -travel < 2 * (end * travel - last * second) <= travel
       prove (second - first).abs() * last <= (to - from).abs() * last
       prove ((end - start).abs() - 1) * travel < (to - from).abs() * last
-      prove pixels_to_cross(scale, 0) == travel
       less_is_slow_enough(scale, 0, to - from, end - start, end - offset)
     } else {
+      // Both are drawn on their pixels, and the offset is drawn between them.
       prove scale.thumb_start(start) == first and scale.thumb_start(end) == second
       if start != offset {
         thumb_keeps_gap(scale, min(start, offset), max(start, offset), travel)
@@ -360,7 +362,6 @@ proof fn precision_is_no_jump(
   slower_is_slow_enough(scale, 1, precision, pixels, to - from)
   (travel, last) = (scale.travel(), scale.max_offset())
   if from != to and last >= travel and is_slow_enough(scale, 1, pixels, to - from) {
-    prove travel * (to - from).abs() <= pixels.abs() * last
     thumb_keeps_gap(scale, min(from, to), max(from, to), pixels.abs())
   }
 }
@@ -376,8 +377,6 @@ proof fn slower_is_slow_enough(
   claim if fast <= slow and is_slow_enough(scale, slow, pixels, positions) {
     is_slow_enough(scale, fast, pixels, positions)
   }
-
-  power_grows_with_exponent(10, fast, slow)
 }
 
 proof fn less_is_slow_enough(

@@ -120,9 +120,7 @@ pub proof fn thumb_keeps_gap(scale: Scale, near: Position, far: Position, gap: P
   claim 0 <= scale.thumb_start(far) - scale.thumb_start(near) <= gap
 
   (travel, last) = (scale.travel(), scale.max_offset())
-  prove gap >= 1
   prove share_of(travel, near, last) <= share_of(travel, far, last)
-  prove share_of(travel, 0, last) == 0 and share_of(travel, last, last) == travel
   rounding_keeps_gap(travel, near, far, last, gap)
 }
 
