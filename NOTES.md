@@ -4,6 +4,8 @@
 - Should held paging speed up? It doesn't: each repeat is one page, so that nothing is skipped. In a billion lines, the thumb then takes many minutes to move a pixel.
 - Should a view at the end follow content that grows? It doesn't, since the text would slide away from its reader. The caller can scroll to the new end.
 - Should a precision drag scroll back at once when the pointer is beyond an end? It waits for the pointer, as an ordinary drag does, since it would otherwise be the faster one there.
+- Should a drag that's held beyond the end go to the new end when the content grows? It carries on from the thumb, pixel for pixel, so that the reader's place isn't lost. With the pointer at the screen's edge, the new end may take a second grab.
+- Should a drag keep its exact speed while the length changes at every event? Each change rounds it to a whole pixel and position. In up to about 12,000 lines, pixel-by-pixel moves then go as little as half as fast with precision, and from about 0.7 to 1.5 times as fast without. The alternative is to carry a fraction from one size to the next.
 
 ## Rules that must always hold
 1. The thumb touches an end of the track when the content is at that end, and only then.

@@ -56,7 +56,7 @@ To follow a growing log, see whether `offset == max_offset()` before `set_conten
 
 `Scrollbar(…)` and `set_bounds` fail with `BadBounds` if the bounds are under 4 pixels long, no thicker than the lane, or have a size or a pixel beyond 32 bits. Hide the bar then. Other ranges are checked at run time, so a negative length, span or marker position panics, as does a pointer beyond 32 bits.
 
-With a million markers, test/large.stet measured about 0.1 s to add them, 3 ms for `clusters()`, 15 ms to add a batch at the very start, and microseconds for a hit or a move.
+With a million markers, test/large.stet measured about 0.1 s to add them, 3 ms for `clusters()`, 15 ms to add a batch at the very start, and microseconds for a hit or a move. A hit reads its whole cluster, which takes over 1 ms if they all share a pixel. Each `add_markers` sorts the markers after its earliest one again, so add those that are out of order in batches: 40,000 added singly, from last to first, took 3 s.
 
 ## What's proved
 These hold on either axis, wherever the bar is, and for any options.
@@ -86,8 +86,9 @@ These hold on either axis, wherever the bar is, and for any options.
 - That press brings the shown marker to the middle of the view, or as near as the ends allow.
 
 ## What's only tested
-- That a precision drag is as fast as its speed, and that small moves add up.
+- That a precision drag is as fast as its speed, and that small moves add up. If the length changes at every event, it keeps at least half of that speed.
+- That a drag waits for a pointer that's beyond an end, and that an ordinary one keeps its spot on the thumb there as the content grows.
 - That an ordinary drag scrolls far enough in short content, and after its first move, a change of speed or growth.
-- That a whole stroke of many moves is no longer with precision than without. It may lead by one position, if earlier precise moves had begun that one.
+- That a stroke of many moves in one direction is no longer with precision than without. It may lead by one position, if earlier precise moves had begun that one.
 - Which of several equally urgent markers is shown, and the order of those at one position.
 - Which reason is given for refusing bounds.

@@ -1,8 +1,8 @@
 // A drag of the thumb.
 //
 // Each offset is worked out from an anchor, and not from the last move or from where the thumb is
-// drawn. So rounding never adds up, and the anchor's pixel stands for exactly the offset that was
-// grabbed, out of the millions that may share it.
+// drawn. So rounding only adds up when the anchor has to move, and its pixel stands for exactly the
+// offset that was grabbed, out of the millions that may share it.
 
 import ./layout { Coordinate }
 import ./scale { Position, Scale, most_pixels, thumb_keeps_gap }
