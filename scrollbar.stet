@@ -8,6 +8,7 @@ pub module
 must only panic explicitly
 
 import ./src/drag { Drag, Precision, is_no_jump, is_slow_enough }
+import ./src/edits { Batch }
 import ./src/layout { Layout }
 import ./src/markers { Markers, are_apart, distance_from, is_preferred, stands_for_members }
 import ./src/paging { Direction, Paging, page_toward }
@@ -15,8 +16,10 @@ import ./src/scale { Scale }
 
 pub type Axis = layout.Axis
 pub type BadBounds = layout.BadBounds
+pub type BadEdits = edits.BadEdits
 pub type Cluster = markers.Cluster
 pub type Coordinate = layout.Coordinate
+pub type Edit = edits.Edit
 pub type Extent = scale.Extent
 pub type Interval = paging.Interval
 pub type Marker = markers.Marker
@@ -69,7 +72,7 @@ pub type Scrollbar {
   claim @layout.axis == @options.axis and @layout.marker_thickness == @options.marker_lane
   claim every pub method { @options == old @options }
   claim every pub method except [set_bounds] { identical(@layout, old @layout) }
-  claim every pub method except [set_content] {
+  claim every pub method except [set_content, apply_edits] {
     @scale.length == old @scale.length and @scale.page == old @scale.page
   }
   claim every pub method except [press, move, release, cancel, tick] {
@@ -184,6 +187,16 @@ pub fn Scrollbar.set_content(edit self, length: Position, visible: Position) {
 
   resized = Scale { ..@scale, length, page: max(visible, 1) }
   @update(@layout, resized, min(@offset, resized.max_offset()))
+}
+
+// Tells the scrollbar that positions were inserted or removed. The edits have to be in order, and
+// each start refers to the content before them all. The view follows its first position.
+pub fn Scrollbar.apply_edits(edit self, changes: [Edit]) fails BadEdits {
+  claim @scale.page == old @scale.page
+
+  batch = Batch(changes, @scale.length)
+  resized = Scale { ..@scale, length: batch.new_length }
+  @update(@layout, resized, resized.nearest_offset(batch.follow(@offset).position))
 }
 
 // Moves or resizes the scrollbar.

@@ -1,4 +1,4 @@
-import scrollbar { Coordinate, Pointer, Position, Rect, Scrollbar }
+import scrollbar { Coordinate, Edit, Pointer, Position, Rect, Scrollbar }
 
 pub const billion = 1_000_000_000
 
@@ -16,4 +16,8 @@ pub fn on_track(y: Coordinate, time: Duration = 0s) -> Pointer { Pointer { x: 5,
 
 pub fn precisely(y: Coordinate, x: Coordinate = 5) -> Pointer {
   Pointer { x, y, time: 0s, is_precise: true }
+}
+
+pub fn change(start: Position, removed: Position, inserted: Position) -> Edit {
+  Edit { start, removed, inserted }
 }

@@ -1,0 +1,61 @@
+import ./helpers { bar_of, change }
+
+const most = Int.max_value()
+
+test "the view follows its first line when earlier history is loaded, even from offset 0" {
+  var bar = bar_of(1000)
+  bar.apply_edits([change(0, 0, 500)])
+  expect bar.offset == 500 and bar.max_offset() == 1450 and bar.thumb().y == 199
+}
+
+test "an edit at the old length is plain growth" {
+  (length, offset) = each((0, 0), (1000, 950))
+  var bar = bar_of(length, offset)
+  bar.apply_edits([change(length, 0, 500)])
+  expect bar.offset == offset and bar.max_offset() == length + 450
+}
+
+test "a view whose first line is replaced goes to the start of the replacement" {
+  (before, after) = each((99, 99), (100, 100), (120, 100), (149, 100), (150, 120), (400, 370))
+  var bar = bar_of(1000, before)
+  bar.apply_edits([change(100, 50, 20)])
+  expect bar.offset == after and bar.max_offset() == 920
+}
+
+test "even an empty replacement starts between what its neighbors insert" {
+  var bar = bar_of(1000, offset: each(100, 109))
+  bar.apply_edits([change(100, 0, 7), change(100, 10, 0), change(110, 0, 30)])
+  expect bar.offset == 107
+}
+
+test "the offset is only brought back within the content after the whole batch" {
+  var bar = bar_of(1000, offset: 950), cut = bar_of(1000, offset: 950)
+  bar.apply_edits([change(960, 40, 0), change(1000, 0, 100)])
+  expect bar.offset == 950 and bar.max_offset() == 1010
+  cut.apply_edits([change(960, 40, 0)])
+  expect cut.offset == 910
+}
+
+test "a batch is refused if an edit is beyond the content or out of order" {
+  var bar = bar_of(1000, offset: 400)
+  beyond = each(change(999, 2, 0), change(1001, 0, 0), change(most, most, 0))
+  expect bar.apply_edits([beyond]) fails :beyond_content
+  expect bar.apply_edits([change(100, 10, 0), change(105, 0, 1)]) fails :out_of_order
+  expect bar.apply_edits([change(200, 0, 1), change(100, 0, 1)]) fails :out_of_order
+  expect bar.offset == 400 and bar.max_offset() == 950
+}
+
+test "the reason for a refusal doesn't depend on which fault comes first in the batch" {
+  var bar = bar_of(1000)
+  (huge, early, beyond) = (change(200, 0, most), change(100, 0, 1), change(999, 2, 0))
+  expect bar.apply_edits([huge, early, beyond]) fails :beyond_content
+  expect bar.apply_edits([huge, early]) fails :out_of_order
+  expect bar.apply_edits([huge, huge, huge]) fails :too_large
+}
+
+test "only the final length has to fit" {
+  var bar = bar_of(most)
+  expect bar.apply_edits([change(0, 0, 5)]) fails :too_large
+  bar.apply_edits([change(0, 0, 5), change(100, 5, 0)])
+  expect bar.offset == 5 and bar.max_offset() == most - 50
+}
