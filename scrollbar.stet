@@ -78,7 +78,9 @@ pub type Scrollbar {
   claim every pub method except [press, move, release, cancel, tick] {
     is_same_press(old @gesture, @gesture)
   }
-  claim every pub method except [add_markers, retain_markers] { identical(@markers, old @markers) }
+  claim every pub method except [add_markers, retain_markers, apply_edits] {
+    identical(@markers, old @markers)
+  }
 
 // Makes a scrollbar at the start of content that has `length` positions, of which `visible` fit in
 // the view. A view that's too small for a whole position counts as showing one.
@@ -190,13 +192,16 @@ pub fn Scrollbar.set_content(edit self, length: Position, visible: Position) {
 }
 
 // Tells the scrollbar that positions were inserted or removed. The edits have to be in order, and
-// each start refers to the content before them all. The view follows its first position.
-pub fn Scrollbar.apply_edits(edit self, changes: [Edit]) fails BadEdits {
+// each start refers to the content before them all. The view follows its first position, and the
+// markers follow theirs. Returns the markers whose positions were removed, as they were.
+pub fn Scrollbar.apply_edits(edit self, changes: [Edit]) -> ignorable List<Marker> fails BadEdits {
   claim @scale.page == old @scale.page
 
   batch = Batch(changes, @scale.length)
+  removed = @markers.follow(batch)  // This can still refuse the batch, so it comes first.
   resized = Scale { ..@scale, length: batch.new_length }
   @update(@layout, resized, resized.nearest_offset(batch.follow(@offset).position))
+  removed
 }
 
 // Moves or resizes the scrollbar.

@@ -3,6 +3,7 @@
 // They're kept in order of position, so a cluster is a slice at any scale, and nothing has to be
 // rebuilt when the content grows.
 
+import ./edits { BadEdits, Batch }
 import ./layout { Coordinate, Layout, Rect }
 import ./scale { Position, Scale }
 
@@ -42,6 +43,29 @@ pub fn Markers.add(edit self, batch: [Marker]) {
 }
 
 pub fn Markers.retain(edit self, keep: pure fn(Marker) -> Bool) { @in_order.retain(keep) }
+
+// Moves the markers with their positions, and returns those whose positions were removed.
+pub fn Markers.follow(edit self, batch: Batch) -> List<Marker> fails BadEdits {
+  // Positions keep their order, so if the last marker fits, they all do, and none has to be sorted.
+  if @in_order.last() is some(last) and batch.follow(last.position).position > Int.max_value() {
+    fail :too_large
+  }
+
+  var removed = List<Marker>(), kept = 0
+  for i in 0..@in_order.size {
+    marker = @in_order[i]
+    destination = batch.follow(marker.position)
+    if destination.is_removed {
+      removed.push(marker)
+    } else {
+      @in_order[kept] = Marker { ..marker, position: Int(destination.position) }
+      kept += 1
+    }
+  }
+
+  @in_order.truncate(kept)
+  removed
+}
 
 pub fn Markers.clusters(self, scale: Scale, layout: Layout) -> List<Cluster> {
   claim result.flat_map(cluster => cluster.members) == @in_order

@@ -1,4 +1,5 @@
-import ./helpers { bar_of, change }
+import scrollbar { Marker, Position }
+import ./helpers { bar_of, billion, change, markers_of }
 
 const most = Int.max_value()
 
@@ -58,4 +59,55 @@ test "only the final length has to fit" {
   expect bar.apply_edits([change(0, 0, 5)]) fails :too_large
   bar.apply_edits([change(0, 0, 5), change(100, 5, 0)])
   expect bar.offset == 5 and bar.max_offset() == most - 50
+}
+
+fn markers_at(positions: [Position]) -> List<Marker> {
+  positions.map(position => Marker { position })
+}
+
+test "a marker moves for earlier history, and not for plain growth" {
+  (length, position, y) = each((1000, 510, 204), (0, 10, 12))
+  var bar = bar_of(length)
+  bar.add_markers(markers_at([10]))
+  expect bar.apply_edits([change(0, 0, 500)]).is_empty()
+  expect markers_of(bar) == markers_at([position]) and bar.clusters()[0].rect.y == y
+}
+
+test "markers on replaced lines are handed back" {
+  var bar = bar_of(1000, offset: 400)
+  bar.add_markers(markers_at([150, 149, 100, 99]))
+  expect bar.apply_edits([change(100, 50, 20)]) == markers_at([100, 149])
+  expect markers_of(bar) == markers_at([99, 120])
+}
+
+test "clusters and hits show an edit at once" {
+  low = Marker { position: 750_000_000, priority: 1, id: 1 }
+  high = Marker { position: 750_000_900, priority: 9, id: 2 }
+  var split = bar_of(billion)
+  split.add_markers([low, high])
+  expect split.clusters().map(cluster => (cluster.rect.y, cluster.shown.id)) == [(450, 2)]
+  var cut = copy split
+
+  split.apply_edits([change(750_000_500, 0, billion)])
+  expect split.clusters().map(cluster => (cluster.rect.y, cluster.shown.id)) == [(225, 1), (525, 2)]
+  expect split.hit(12, 450) is :nothing and split.hit(12, 525) == :cluster(split.clusters()[1])
+
+  expect cut.apply_edits([change(750_000_900, 1, 0)]) == [high]
+  expect cut.hit(12, 450) is :cluster(found) and found.rect.y == 450 and found.shown == low
+}
+
+test "a marker beyond the content moves with a log that drops old lines" {
+  var bar = bar_of(1000, offset: 950)
+  bar.add_markers(markers_at([980, 1020]))
+  bar.apply_edits([change(0, 100, 0), change(1000, 0, 100)])
+  expect bar.offset == 850 and bar.max_offset() == 950
+  expect markers_of(bar) == markers_at([880, 920])
+}
+
+test "a marker may be moved to the largest position, and no further" {
+  var bar = bar_of(1000)
+  bar.add_markers(markers_at([5, most - 1]))
+  bar.apply_edits([change(0, 0, 1)])
+  expect bar.apply_edits([each(change(0, 0, 1), change(0, 10, 11))]) fails :too_large
+  expect markers_of(bar) == markers_at([6, most]) and bar.offset == 1 and bar.max_offset() == 951
 }

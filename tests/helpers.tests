@@ -1,4 +1,4 @@
-import scrollbar { Coordinate, Edit, Pointer, Position, Rect, Scrollbar }
+import scrollbar { Coordinate, Edit, Marker, Pointer, Position, Rect, Scrollbar }
 
 pub const billion = 1_000_000_000
 
@@ -20,4 +20,8 @@ pub fn precisely(y: Coordinate, x: Coordinate = 5) -> Pointer {
 
 pub fn change(start: Position, removed: Position, inserted: Position) -> Edit {
   Edit { start, removed, inserted }
+}
+
+pub fn markers_of(bar: Scrollbar) -> List<Marker> {
+  bar.clusters().flat_map(cluster => cluster.members)
 }
