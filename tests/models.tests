@@ -210,6 +210,7 @@ type Step =
   | tick(Duration)
   | scroll(Int)
   | set_content(Position, Position)
+  | apply_edits(List<Edit>)
   | set_bounds(Coordinate, Small)
 
 test "the thumb tells the truth after any events, at any size" (
@@ -226,6 +227,10 @@ test "the thumb tells the truth after any events, at any size" (
       :tick(now) => bar.tick(now)
       :scroll(distance) => bar.scroll_by(distance)
       :set_content(new_length, visible) => bar.set_content(new_length, visible)
+      :apply_edits(changes) => {
+        before = (bar.offset, bar.max_offset())
+        _ = bar.apply_edits(changes) catch _ { expect (bar.offset, bar.max_offset()) == before }
+      }
       :set_bounds(y, extra) => {
         moved = Rect { ..bounds, y, height: 4 + extra }
         if moved.y + moved.height <= 1 << 31 {
