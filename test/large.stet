@@ -1,13 +1,14 @@
-// Runs a million markers on content that keeps growing, and prints how long each job takes.
+// Runs a million markers on content that grows and is edited, and prints how long each job takes.
 
 import random
-import scrollbar { Marker, Pointer, Rect, Scrollbar }
+import scrollbar { Edit, Marker, Pointer, Rect, Scrollbar }
 
 const marker_count = 1_000_000
 const frames = 200
 
 fn main() {
   for length in [5_000_000_000, Int.max_value() - frames] { run(length) }
+  replace_all()
 }
 
 fn run(length: Int) {
@@ -41,9 +42,40 @@ fn run(length: Int) {
   })
 
   if bar.offset != bar.max_offset() { panic("the drag didn't reach the end") }
+
+  timed("drop the first line", 10, _ => { bar.apply_edits([Edit { start: 0, removed: 1 }]) })
+  timed("remove everything", 1, _ => {
+    bar.apply_edits([Edit { start: 0, removed: length + frames - 10 }])
+    if not bar.clusters().is_empty() { panic("a marker outlived its line") }
+  })
 }
 
-fn timed(job: Str, times: Int, step: fn(Int)) {
+// Removes every 10,000th of a billion positions, with a marker on every 1,000th.
+fn replace_all() {
+  Console.print("1,000,000,000 positions")
+  var bar = Scrollbar(Rect { x: 0, y: 0, width: 16, height: 600 }, 1_000_000_000, visible: 50)
+  bar.scroll_to(500_000_001)
+  bar.add_markers(List.filled_by(marker_count, i => Marker { position: 1000 * i }))
+  changes = List.filled_by(100_000, i => Edit { start: 10_000 * i, removed: 1 })
+
+  var removed = List<Marker>()
+  timed("apply 100,000 edits", 1, _ => { removed = bar.apply_edits(changes) })
+
+  if bar.max_offset() != 999_900_000 - 50 or bar.offset != 499_950_000 {
+    panic("the view is at {bar.offset} of {bar.max_offset()}")
+  }
+
+  if removed != changes.map(change => Marker { position: change.start }) {
+    panic("the wrong markers were handed back")
+  }
+
+  kept = bar.clusters().flat_map(cluster => cluster.members)
+  if kept.size != 900_000 or kept[0].position != 999 or kept[899_999].position != 999_899_000 {
+    panic("the wrong markers were kept")
+  }
+}
+
+fn timed<E>(job: Str, times: Int, step: fn(Int) fails E) {
   start = Clock.monotonic()
   for index in 0..times { step(index) }
   Console.print("  {job}: {((Clock.monotonic() - start) / times).micros()} us")
