@@ -1,6 +1,6 @@
 // Rules that take more than one call to state. This file is only here for its proofs.
 
-import ./scrollbar { Pointer, Scrollbar }
+import ./scrollbar { Edit, Pointer, Scrollbar }
 
 // Grabbing the thumb without moving changes nothing, however long it's held.
 pub fn grab_and_let_go(edit bar: Scrollbar, pointer: Pointer, later: Duration) -> Bool {
@@ -12,6 +12,18 @@ pub fn grab_and_let_go(edit bar: Scrollbar, pointer: Pointer, later: Duration) -
   bar.move(Pointer { ..pointer, time: later })
   bar.release(Pointer { ..pointer, time: later })
   (bar.offset, bar.thumb()) == before
+}
+
+// Whatever a drag has done so far, letting go where it is leaves the view where an edit put it.
+pub fn edit_under_still_pointer(edit bar: Scrollbar, pointer: Pointer, changes: [Edit]) -> Bool {
+  claim result
+
+  if bar.next_tick() is not none { return true }  // It's paging.
+  bar.move(pointer)
+  _ = bar.apply_edits(changes) catch _ {}
+  edited = bar.offset
+  bar.release(pointer)
+  bar.offset == edited
 }
 
 // An ordinary drag keeps the same spot of the thumb under the pointer, until it gets to an end.

@@ -8,9 +8,12 @@ pub module
 must only panic explicitly
 
 import ./src/drag { Drag, Precision, is_no_jump, is_slow_enough }
-import ./src/edits { Batch }
+import ./src/edits { Batch, are_in_order, are_within, growth, is_removed, moved }
 import ./src/layout { Layout }
-import ./src/markers { Markers, are_apart, distance_from, is_preferred, stands_for_members }
+import ./src/markers {
+  Markers, all_fit, are_apart, distance_from, have_moved, is_preferred, on_kept, on_removed,
+  stands_for_members,
+}
 import ./src/paging { Direction, Paging, page_toward }
 import ./src/scale { Scale }
 
@@ -195,7 +198,31 @@ pub fn Scrollbar.set_content(edit self, length: Position, visible: Position) {
 // each start refers to the content before them all. The view follows its first position, and the
 // markers follow theirs. Returns the markers whose positions were removed, as they were.
 pub fn Scrollbar.apply_edits(edit self, changes: [Edit]) -> ignorable List<Marker> fails BadEdits {
+  spec length = old @scale.length
+  spec marked = old @markers.in_order
+
+  claim if not are_within(changes, length) {
+    fails :beyond_content
+  } else if not are_in_order(changes) {
+    fails :out_of_order
+  } else if length + growth(changes) >= 1 << 63 or not all_fit(marked, changes, length) {
+    fails :too_large
+  } else {
+    succeeds
+  }
+
+  claim if fails { identical(self, old self) }
   claim @scale.page == old @scale.page
+  claim if succeeds { @scale.length == length + growth(changes) }
+  claim if succeeds { view_followed(changes, old self, self) }
+
+  // Each marker is either handed back or still on its own line.
+  claim if succeeds { result == on_removed(marked, changes) }
+  claim if succeeds {
+    have_moved(on_kept(marked, changes), @markers.in_order, changes, length)
+  }
+
+  claim if succeeds { result.size + @markers.in_order.size == marked.size }
 
   batch = Batch(changes, @scale.length)
   removed = @markers.follow(batch)  // This can still refuse the batch, so it comes first.
@@ -420,6 +447,20 @@ spec fn Scrollbar.is_centered_on(self, position: Position) -> Bool {
   (position >= @scale.length or @offset <= position < @offset + @scale.page)
     and (position >= middle or @offset == 0)
     and (position <= middle or @offset == @max_offset())
+}
+
+// The view starts at the same line, or at what replaced it, or as near as the new end allows.
+spec fn view_followed(changes: [Edit], before: Scrollbar, after: Scrollbar) -> Bool {
+  if not is_removed(before.offset, changes) {
+    return after.offset
+      == min(moved(before.offset, changes, before.scale.length), after.max_offset())
+  }
+
+  every i in 0..changes.size {
+    if changes[i].removes(before.offset) {
+      after.offset == min(changes[i].start + growth(changes[..i]), after.max_offset())
+    }
+  }
 }
 
 // A drag only scrolled the way that the pointer went, no further than it, and slowly if it was
