@@ -76,7 +76,6 @@ pub fn Batch.follow(self, position: Position) -> Destination {
   }
 
   passed = @count_passed(position)
-  proof edits_are_apart(@edits)
   proof moved_by_first(@edits, @old_length, position, passed)
   if @edits.get(passed) is some(next) and next.start <= position < next.end() {
     proof removal_is_bounded(@edits, 0, passed, 0, next.start)
@@ -93,7 +92,6 @@ fn Batch.count_passed(self, position: Position) -> Size {
   claim result <= @edits.size
   claim every i in 0..@edits.size { @edits[i].moves(position, @old_length) == (i < result) }
 
-  proof edits_are_apart(@edits)
   @edits.partition_point(change => change.end() <= position and change.start < @old_length)
 }
 
@@ -133,10 +131,8 @@ pub proof fn order_is_kept(batch: Batch, early: Position, late: Position) {
     batch.follow(early).position < batch.follow(late).position
   }
 
-  edits_are_apart(batch.edits)
   (from, to) = (batch.count_passed(early), batch.count_passed(late))
   if early < late {
-    prove from <= to
     low = if batch.follow(early).is_removed { batch.edits[from].start } else { early + 1 }
     high = if batch.follow(late).is_removed { batch.edits[to].start } else { late }
     removal_is_bounded(batch.edits, from, to, low, high)
@@ -153,20 +149,10 @@ pub proof fn stays_in_content(batch: Batch, position: Position) {
     destination.position < batch.new_length
   }
 
-  edits_are_apart(batch.edits)
   from = batch.count_passed(position)
   if position < batch.old_length {
     low = if destination.is_removed { batch.edits[from].start } else { position + 1 }
     removal_is_bounded(batch.edits, from, batch.edits.size, low, batch.old_length)
-  }
-}
-
-// Each edit ends before all the later ones start, and not just the next.
-proof fn edits_are_apart(edits: [Edit]) {
-  require are_in_order(edits)
-
-  claim every j in 0..edits.size {
-    every i in 0..j { edits[i].start + edits[i].removed <= edits[j].start }
   }
 }
 
@@ -179,7 +165,6 @@ proof fn removal_is_bounded(edits: [Edit], from: Int, to: Int, low: Int, high: I
 
   claim growth(edits[..from]) - growth(edits[..to]) <= high - low
 
-  edits_are_apart(edits)
   if from < to {
     removal_is_bounded(edits, from, to - 1, low, edits[to - 1].start)
   }
@@ -191,9 +176,4 @@ proof fn moved_by_first(edits: [Edit], length: Int, position: Int, count: Int) {
   require every i in 0..edits.size { edits[i].moves(position, length) == (i < count) }
 
   claim moved(position, edits, length) == position + growth(edits[..count])
-
-  filter_all(edits[..count], change => change.moves(position, length))
-  filter_none(edits[count..], change => change.moves(position, length))
-  filter_join(edits[..count], edits[count..], change => change.moves(position, length))
-  prove edits == edits[..count] + edits[count..]
 }

@@ -76,7 +76,7 @@ pub fn Markers.follow(edit self, batch: Batch) -> List<Marker> fails BadEdits {
 
   var removed = List<Marker>(), kept = 0
   for i in 0..@in_order.size {
-    invariant 0 <= kept <= i and @in_order.size == before.size
+    // The markers from i on are untouched, and each earlier one has been handed back or moved.
     invariant every k in i..before.size { @in_order[k] == before[k] }
     invariant removed == on_removed(before[..i], batch.edits)
     invariant have_moved(
@@ -85,7 +85,8 @@ pub fn Markers.follow(edit self, batch: Batch) -> List<Marker> fails BadEdits {
       batch.edits,
       batch.old_length,
     )
-    invariant is_in_order(@in_order[..kept])
+
+    // The next marker won't land before any that has been moved.
     invariant if before.get(i) is some(next) {
       every k in 0..kept {
         @in_order[k].position <= batch.follow(next.position).position
