@@ -3,7 +3,7 @@
 
 import markup
 import random
-import scrollbar { Marker, Options, Pointer, Rect, Scrollbar }
+import scrollbar { Edit, Marker, Options, Pointer, Rect, Scrollbar }
 
 const line_count = 1_000_000_000
 const visible_lines = 50
@@ -51,6 +51,10 @@ fn main() {
 
   bar.set_content(3 * line_count, visible_lines)
   panels.push(draw(bar, "The log triples"))
+
+  // The view and the markers stay on their lines, which now have lower numbers.
+  bar.apply_edits([Edit { start: 0, removed: line_count / 2 }])
+  panels.push(draw(bar, "Drop old lines"))
   Console.print(side_by_side(panels).text())
 }
 
