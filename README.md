@@ -50,13 +50,52 @@ The bounds are split lengthwise into the track and a lane for markers, so the th
 | `hit(x, y)` | Says what's at a point, for a cursor, a tooltip or a menu of a cluster's members. |
 | `scroll_to(offset)`, `scroll_by(distance)`, `center_on(position)` | For wheels and keys. They stop at the ends. |
 | `set_content(length, visible)`, `set_bounds(rect)` | Change sizes at any time, even during a drag. |
+| `apply_edits(changes)` | Insert and remove positions anywhere. See [Edits](#edits). |
 | `add_markers(batch)`, `retain_markers(keep)` | Add and remove markers. A higher priority is more urgent. |
 
 To follow a growing log, see whether `offset == max_offset()` before `set_content`, and if it was, `scroll_to(max_offset())` after.
 
-`Scrollbar(…)` and `set_bounds` fail with `BadBounds` if the bounds are under 4 pixels long, no thicker than the lane, or have a size or a pixel beyond 32 bits. Hide the bar then. Other ranges are checked at run time, so a negative length, span or marker position panics, as does a pointer beyond 32 bits.
+`Scrollbar(…)` and `set_bounds` fail with `BadBounds` if the bounds are under 4 pixels long, no thicker than the lane, or have a size or a pixel beyond 32 bits. Hide the bar then. Other ranges are checked at run time, so a negative length, span, marker position or number in an `Edit` panics, as does a pointer beyond 32 bits.
 
 With a million markers, test/large.stet measured about 0.1 s to add them, 3 ms for `clusters()`, 15 ms to add a batch at the very start, and microseconds for a hit or a move. A hit reads its whole cluster, which takes over 1 ms if they all share a pixel. Each `add_markers` sorts the markers after its earliest one again, so add those that are out of order in batches: 40,000 added singly, from last to first, took 3 s.
+
+## Edits
+When the content changes anywhere but at its end, say what changed, and the view and the markers stay on their lines. Here's a log that keeps its last 1,000:
+
+```stet
+import ui/scrollbar { Edit, Marker, Rect, Scrollbar }
+
+fn main() {
+  var bar = Scrollbar(Rect { x: 0, y: 0, width: 16, height: 600 }, length: 1000, visible: 50)
+  bar.add_markers([Marker { position: 40, id: 1 }, Marker { position: 980, id: 2 }])
+  bar.scroll_to(400)
+
+  // The oldest 100 lines go, and 100 arrive.
+  dropped = bar.apply_edits([Edit { start: 0, removed: 100 }, Edit { start: 1000, inserted: 100 }])
+  Console.print("line {bar.offset}")  // line 300
+  Console.print("a marker on line {bar.clusters()[0].shown.position}")  // a marker on line 880
+  for marker in dropped {
+    Console.print("marker {marker.id} was on line {marker.position}")  // marker 1 was on line 40
+  }
+}
+```
+
+An `Edit` removes `removed` positions from `start` on, and puts `inserted` new ones in their place. Either count may be 0. Every `start` in a batch refers to the content before the batch.
+
+- **Positions** after those that an edit removes move by `inserted - removed`. But an edit that starts at the old length is plain growth, and moves nothing.
+- **The view** follows its first position, even from offset 0. If that's removed, the view goes to where its replacement starts. The offset is brought back within the content after the whole batch.
+- **Markers** follow their positions, even beyond the content. Those on removed positions are returned as they were, in order of position and then of being added.
+- **A held press** goes on, as it does after growth.
+
+A batch that's refused changes nothing. It fails with the first of these `BadEdits` that applies:
+
+| Case | Why |
+|-|-|
+| `beyond_content` | An edit reaches beyond the old length. |
+| `out_of_order` | An edit starts before the previous one's `start + removed`. |
+| `too_large` | The final length, or a kept marker's final position, would exceed 2^63 − 1. |
+
+Each batch visits every marker. With a million, test/large.stet measured about 5 ms for one edit, which is less than adding a marker at the start, and 0.1 s for 100,000 edits. For plain growth, `set_content` visits none.
 
 ## What's proved
 These hold on either axis, wherever the bar is, and for any options.
@@ -77,7 +116,7 @@ These hold on either axis, wherever the bar is, and for any options.
 
 **Paging**
 - A press on the track turns one page, and a tick, move or release turns those that are due by `repeat_delay` and `repeat_interval`.
-- They're whole pages, toward the pointer. They stop early only at an end of the content, or at the first page that brings the thumb under the pointer. The thumb never goes past it.
+- They're whole pages, toward the pointer. They stop early only at an end of the content, or at the first page that brings the thumb under the pointer. Paging never takes the thumb past it.
 - If the pointer and the sizes stay as they are, ticking at each `next_tick()` always gets the thumb to the pointer.
 
 **Markers**
@@ -85,10 +124,17 @@ These hold on either axis, wherever the bar is, and for any options.
 - A press on a drawn cluster finds it. Elsewhere in the lane, it finds the nearest within `marker_reach`, then the more urgent, and then the earlier. It never finds one that isn't drawn.
 - That press brings the shown marker to the middle of the view, or as near as the ends allow.
 
+**Edits**
+- A batch is refused in just the cases above, with the first reason that applies, and a refusal changes nothing.
+- The length changes by all that's inserted, less all that's removed. The visible span stays.
+- The view starts at the same line, or at the start of its replacement if it was removed, or as near to that as the new end allows.
+- The markers that are handed back are exactly those on removed lines. Each of the others is still on its own line, with its priority and id. Both keep their order.
+- An edit doesn't end a press, or change paging's direction or timing. If the thumb is then let go without moving, nothing scrolls. The rules above for any one move or tick hold after an edit too.
+
 ## What's only tested
-- That a precision drag is as fast as its speed, and that small moves add up. If the length changes at every event, it keeps at least half of that speed.
+- That a precision drag is as fast as its speed, and that small moves add up. If the content grows, shrinks or is edited at every event, it keeps at least half of that speed.
 - That a drag waits for a pointer that's beyond an end, and that an ordinary one keeps its spot on the thumb there as the content grows.
-- That an ordinary drag scrolls far enough in short content, and after its first move, a change of speed or growth.
+- That an ordinary drag scrolls far enough in short content, and after its first move, a change of speed, growth or an edit.
 - That a stroke of many moves in one direction is no longer with precision than without. It may lead by one position, if earlier precise moves had begun that one.
 - Which of several equally urgent markers is shown, and the order of those at one position.
 - Which reason is given for refusing bounds.
