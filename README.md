@@ -105,7 +105,7 @@ These hold on either axis, wherever the bar is, and for any options.
 - The offset is never beyond the content. The thumb is always on the track, and is at least `min_thumb` long, or the track less 2 pixels if that's shorter. It's hit just where it's drawn.
 - Between `min_thumb` and the track less 2 pixels, the thumb's length is the view's share of the track, rounded up. It's always within a pixel of its exact place.
 - Bounds are refused in just the cases above, and a refusal changes nothing. The track fills the bounds, apart from the lane.
-- A change of size keeps the offset, unless it would be beyond the new end, and doesn't end a press.
+- A change of size by `set_content` or `set_bounds` keeps the offset, unless it would be beyond the new end, and doesn't end a press.
 
 **Dragging**
 - Grabbing the thumb and letting go without moving changes neither the offset nor the thumb. One move straight out and one back restore the exact offset, at either speed.
@@ -132,7 +132,7 @@ These hold on either axis, wherever the bar is, and for any options.
 - An edit doesn't end a press, or change paging's direction or timing. If the thumb is then let go without moving, nothing scrolls. The rules above for any one move or tick hold after an edit too.
 
 ## What's only tested
-- That a precision drag is as fast as its speed, and that small moves add up. If the content grows, shrinks or is edited at every event, it keeps at least half of that speed.
+- That a precision drag is as fast as its speed, and that small moves add up. If the length changes or a log is edited at every event, it keeps at least half of that speed.
 - That a drag waits for a pointer that's beyond an end, and that an ordinary one keeps its spot on the thumb there as the content grows.
 - That an ordinary drag scrolls far enough in short content, and after its first move, a change of speed, growth or an edit.
 - That a stroke of many moves in one direction is no longer with precision than without. It may lead by one position, if earlier precise moves had begun that one.
