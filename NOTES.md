@@ -1,7 +1,7 @@
 # Notes
 
 ## Open questions
-None.
+- What should happen where long markers would overlap? The ticket for `marker_length` doesn't say. If both were drawn, a search hit could hide an error, and a press on the overlap couldn't center both. So I took the spec's "combines markers that share a pixel" to cover any pixel of their rectangles, and they're combined. The price is that a longer marker gives fewer clusters, and a member's own pixel may lie outside its cluster's rectangle.
 
 ## Rules that must always hold
 1. The thumb touches an end of the track when the content is at that end, and only then.
@@ -14,6 +14,8 @@ None.
 8. After an edit, I'm looking at the same first line, unless it was removed or is now too near the end to be first.
 9. Every marker is either still on its own line or was handed back because that line was removed, and never both.
 10. A batch that's refused changes nothing.
+11. A marker is never drawn outside its lane.
+12. If I leave `marker_length` alone, every answer is as it was before there was such an option.
 
 ## Other rules
 - If all of the content is in view, the thumb fills the track. Otherwise it's at least 2 pixels shorter.
@@ -31,5 +33,6 @@ None.
 - Paging turns whole pages, and never reverses during a press. It ignores how far aside the pointer is. It turns nothing while the thumb is at or past the pointer, and starts again if the pointer moves on, or growth or an edit takes the thumb back.
 - A late tick, move or release turns all the pages that were due, even those from before an edit. A time that goes backward turns none.
 - Of equally urgent markers, a cluster shows the earliest in the content, and then the first that was added.
+- A marker that would overlap two drawn rectangles joins the more urgent, and then the earlier, even if the other is nearer.
 - A press that's equally near two clusters picks the more urgent, and then the earlier.
 - A marker beyond the content is kept, and drawn on the last pixel until the content reaches it.
