@@ -36,7 +36,9 @@ pub data Options {
   min_thumb: Extent = 24,
   // How much of the bounds' right side, or bottom if the bar is horizontal, is kept for markers.
   marker_lane: Extent = 6,
-  // How far along the lane a press can miss a cluster by, and still hit it.
+  // The length of a marker's rectangle along the bar, unless the lane is shorter.
+  marker_length: Extent = 1,
+  // How far along the lane a press can miss a cluster's rectangle by, and still hit it.
   marker_reach: Size = 3,
   // A precision drag gets ten times slower for each such distance to the side of the bounds.
   precision_step: Extent = 32,
@@ -72,6 +74,7 @@ pub type Scrollbar {
   claim @offset <= @scale.max_offset()
   claim if @gesture is :dragging(held) { held.anchor_offset <= @scale.max_offset() }
   claim @scale.track == @layout.length and @scale.min_thumb == @options.min_thumb
+  claim @scale.wanted_marker_length == @options.marker_length
   claim @layout.axis == @options.axis and @layout.marker_thickness == @options.marker_lane
   claim every pub method { @options == old @options }
   claim every pub method except [set_bounds] { identical(@layout, old @layout) }
@@ -117,6 +120,7 @@ pub fn Scrollbar.new(
       page: max(visible, 1),
       track: placed.length,
       min_thumb: options.min_thumb,
+      wanted_marker_length: options.marker_length,
     },
   }
 }
@@ -245,6 +249,7 @@ pub fn Scrollbar.set_bounds(edit self, bounds: Rect) fails BadBounds {
 fn Scrollbar.update(edit self, new_layout: Layout, new_scale: Scale, offset: Position) {
   require new_scale.track == new_layout.length and new_scale.min_thumb == @options.min_thumb
   require offset <= new_scale.max_offset()
+  proved require new_scale.wanted_marker_length == @options.marker_length
   proved require new_layout.axis == @options.axis
     and new_layout.marker_thickness == @options.marker_lane
 

@@ -68,21 +68,21 @@ pub fn Layout.track_rect(self, start: Coordinate, length: Extent) -> Rect {
   }
 }
 
-// The rectangle of one pixel of the marker lane.
-pub fn Layout.marker_rect(self, pixel: Coordinate) -> Rect {
-  claim @along(result) == (pixel, 1)
+// The rectangle of a stretch of the marker lane.
+pub fn Layout.marker_rect(self, start: Coordinate, length: Extent) -> Rect {
+  claim @along(result) == (start, length)
 
   match @axis {
     :vertical => Rect {
       x: @x + @track_thickness,
-      y: @y + pixel,
+      y: @y + start,
       width: @marker_thickness,
-      height: 1,
+      height: length,
     }
     :horizontal => Rect {
-      x: @x + pixel,
+      x: @x + start,
       y: @y + @track_thickness,
-      width: 1,
+      width: length,
       height: @marker_thickness,
     }
   }

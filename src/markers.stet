@@ -171,6 +171,11 @@ pub fn Markers.cluster_near(
     }
   }
 
+  if scale.marker_length() > 1 {
+    drawn = @clusters(scale, layout)
+    return drawn[try find_nearest(drawn, pixel, reach, scale)]
+  }
+
   // Only the markers on either side of the pixel can be in the nearest cluster.
   next = @count_before(pixel, scale)
   before = @cluster_in_reach(next - 1, pixel, reach, scale, layout)
@@ -243,8 +248,29 @@ fn first_cluster(markers: [Marker], scale: Scale, layout: Layout) -> Cluster {
   members =
     markers[..markers.partition_point(marker => scale.marker_pixel(marker.position) <= pixel)]
   shown = members.max_by(marker => marker.priority) else never
-  Cluster { rect: layout.marker_rect(pixel), shown, members }
+  rect = layout.marker_rect(scale.marker_start(pixel), scale.marker_length())
+  Cluster { rect, shown, members }
 }
+
+// The first pixel of the rectangle that would show a marker.
+fn start_of(marker: Marker, scale: Scale) -> Coordinate {
+  scale.marker_start(scale.marker_pixel(marker.position))
+}
+
+// Which of these clusters is the nearest within reach, then the more urgent, and then the earlier.
+fn find_nearest(clusters: [Cluster], pixel: Coordinate, reach: Size, scale: Scale) -> Int? {
+  best = try clusters.find_min_by(cluster => (miss(cluster, pixel, scale), rank(cluster.shown)))
+  if miss(clusters[best], pixel, scale) <= reach { best } else { none }
+}
+
+// How far a pixel is from the nearest one of a cluster's rectangle.
+fn miss(cluster: Cluster, pixel: Coordinate, scale: Scale) -> Int {
+  start = start_of(cluster.shown, scale)
+  (pixel - pixel.clamp(start, start + scale.marker_length() - 1)).abs()
+}
+
+// This is lower for a more urgent marker. Negating the least priority would overflow.
+fn rank(marker: Marker) -> Int { -1 - marker.priority }
 
 // The cluster is drawn on its members' pixel of the lane, and shows one that no other is more
 // urgent than.

@@ -14,7 +14,13 @@ pub type Extent = Int where 1 <= it <= most_pixels
 pub type TrackLength = Int where shortest_track <= it <= most_pixels
 pub type Page = Int where it >= 1
 
-pub data Scale { length: Position, page: Page, track: TrackLength, min_thumb: Extent }
+pub data Scale {
+  length: Position,
+  page: Page,
+  track: TrackLength,
+  min_thumb: Extent,
+  wanted_marker_length: Extent = 1,
+}
 
 // The offset at which the end of the content is in view.
 pub fn Scale.max_offset(self) -> Position { max(@length - @page, 0) }
@@ -73,8 +79,8 @@ pub fn Scale.offset_at(self, pixel: Int) -> Position {
   share_of(@max_offset(), pixel, travel)
 }
 
-// The pixel that a marker is drawn on. One that's beyond the content waits on the last pixel, since
-// it may have arrived ahead of its text.
+// The pixel that a marker is drawn around. One that's beyond the content waits on the last pixel,
+// since it may have arrived ahead of its text.
 pub fn Scale.marker_pixel(self, position: Position) -> Int {
   claim 0 <= result < @track
   claim if position < @length {
@@ -85,6 +91,15 @@ pub fn Scale.marker_pixel(self, position: Position) -> Int {
 
   if position >= @length { return @track - 1 }
   @track.mul_div(position, @length, :floor) else never
+}
+
+// The length of a marker's rectangle. Its lane is as long as the track.
+pub fn Scale.marker_length(self) -> Extent { min(@wanted_marker_length, @track) }
+
+// The first pixel of the rectangle around a marker's pixel. An even length's spare pixel goes
+// toward the end, and a rectangle that would stick out of the lane slides back in.
+pub fn Scale.marker_start(self, pixel: Size) -> Int {
+  (pixel - (@marker_length() - 1) / 2).clamp(0, @track - @marker_length())
 }
 
 // The nearest whole number to `amount * part / whole`, however large the product is.
