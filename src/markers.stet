@@ -1,10 +1,11 @@
-// Keeps the markers, and combines those that share a pixel.
+// Keeps the markers, and combines those whose rectangles would share a pixel.
 //
 // They're kept in order of position, so a cluster is a slice at any scale, and nothing has to be
 // rebuilt when the content grows.
 
 import ./edits { BadEdits, Batch, Edit, is_removed, moved, order_is_kept, stays_in_content }
 import ./layout { Coordinate, Layout, Rect }
+import ./overlap { Candidate, choose_leaders, rank }
 import ./scale { Position, Scale }
 
 pub data Marker {
@@ -15,7 +16,7 @@ pub data Marker {
   id: Int = 0,
 }
 
-// The markers that share a pixel. It borrows them, so it can't be kept after they change.
+// The markers that share a rectangle. It borrows them, so it can't be kept after they change.
 pub data Cluster {
   rect: Rect,
   // The most urgent member, or the first of those that tie.
@@ -108,6 +109,35 @@ pub fn Markers.follow(edit self, batch: Batch) -> List<Marker> fails BadEdits {
 }
 
 pub fn Markers.clusters(self, scale: Scale, layout: Layout) -> List<Cluster> {
+  by_pixel = @clusters_by_pixel(scale, layout)
+  if scale.marker_length() == 1 { return by_pixel }
+  @combine_overlaps(by_pixel, scale)
+}
+
+// Keeps the clusters that have room to be drawn, and gives them the members of the others.
+fn Markers.combine_overlaps(self, by_pixel: [Cluster], scale: Scale) -> List<Cluster> {
+  from self
+
+  candidates = by_pixel.map(cluster => Candidate {
+    start: start_of(cluster.shown, scale),
+    priority: cluster.shown.priority,
+  })
+
+  leaders = choose_leaders(candidates, scale.marker_length())
+  var clusters = List<Cluster>(), first = 0, end = 0
+  for i, leader in leaders {
+    end += by_pixel[i].members.size
+    if leaders.get(i + 1) == leader { continue }
+    drawn = by_pixel[leader]
+    clusters.push(Cluster { rect: drawn.rect, shown: drawn.shown, members: @in_order[first..end] })
+    first = end
+  }
+
+  clusters
+}
+
+// A cluster for each pixel that has markers. Their rectangles may overlap.
+fn Markers.clusters_by_pixel(self, scale: Scale, layout: Layout) -> List<Cluster> {
   claim result.flat_map(cluster => cluster.members) == @in_order
   claim every cluster in result { stands_for_members(cluster, scale, layout) }
   claim are_apart(result, layout)
@@ -171,6 +201,7 @@ pub fn Markers.cluster_near(
     }
   }
 
+  // Whether a long marker is drawn can depend on a chain of overlaps across the whole lane.
   if scale.marker_length() > 1 {
     drawn = @clusters(scale, layout)
     return drawn[try find_nearest(drawn, pixel, reach, scale)]
@@ -213,7 +244,7 @@ fn Markers.cluster_in_reach(
   (distance, @cluster_of(marker, scale, layout))
 }
 
-// The cluster that one of the markers belongs to.
+// The cluster of those on the same pixel as one of the markers.
 fn Markers.cluster_of(self, marker: Marker, scale: Scale, layout: Layout) -> Cluster {
   proved require @in_order.has(marker)
 
@@ -223,7 +254,7 @@ fn Markers.cluster_of(self, marker: Marker, scale: Scale, layout: Layout) -> Clu
   first_cluster(@in_order[first..], scale, layout)
 }
 
-// How many markers are drawn before a pixel.
+// How many markers are on earlier pixels than this one.
 fn Markers.count_before(self, pixel: Int, scale: Scale) -> Size {
   claim result <= @in_order.size
   claim every marker in @in_order[..result] { scale.marker_pixel(marker.position) < pixel }
@@ -259,7 +290,8 @@ fn start_of(marker: Marker, scale: Scale) -> Coordinate {
 
 // Which of these clusters is the nearest within reach, then the more urgent, and then the earlier.
 fn find_nearest(clusters: [Cluster], pixel: Coordinate, reach: Size, scale: Scale) -> Int? {
-  best = try clusters.find_min_by(cluster => (miss(cluster, pixel, scale), rank(cluster.shown)))
+  best =
+    try clusters.find_min_by(cluster => (miss(cluster, pixel, scale), rank(cluster.shown.priority)))
   if miss(clusters[best], pixel, scale) <= reach { best } else { none }
 }
 
@@ -268,9 +300,6 @@ fn miss(cluster: Cluster, pixel: Coordinate, scale: Scale) -> Int {
   start = start_of(cluster.shown, scale)
   (pixel - pixel.clamp(start, start + scale.marker_length() - 1)).abs()
 }
-
-// This is lower for a more urgent marker. Negating the least priority would overflow.
-fn rank(marker: Marker) -> Int { -1 - marker.priority }
 
 // The cluster is drawn on its members' pixel of the lane, and shows one that no other is more
 // urgent than.

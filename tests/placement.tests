@@ -51,9 +51,9 @@ test "a bar that's moved or turned does just the same, wherever it's pressed" (
   marks: List<Small>,
   moves: List<Move>,
 ) {
-  for length in [60, billion] {
+  for (length, marker_length) in [(60, 1), (billion, 1), (billion, 4)] {
     bounds = Rect { x: 0, y: 0, width: 4, height: 30 }
-    options = Options { marker_lane: 2, min_thumb: 6, repeat_delay: 90ms }
+    options = Options { marker_lane: 2, marker_length, min_thumb: 6, repeat_delay: 90ms }
     var plain = Scrollbar(bounds, length, 5, options)
     var placed =
       Scrollbar(placement.rect(bounds), length, 5, Options { ..options, axis: placement.axis })
