@@ -1,7 +1,7 @@
 // Runs a million markers on content that grows and is edited, and prints how long each job takes.
 
 import random
-import scrollbar { Edit, Marker, Pointer, Rect, Scrollbar }
+import scrollbar { Edit, Marker, Options, Pointer, Rect, Scrollbar }
 
 const marker_count = 1_000_000
 const frames = 200
@@ -9,6 +9,7 @@ const frames = 200
 fn main() {
   for length in [5_000_000_000, Int.max_value() - frames] { run(length) }
   replace_all()
+  for marker_length in [2, 4, 100, 0x7fff_ffff] { long_markers(marker_length) }
 }
 
 fn run(length: Int) {
@@ -73,6 +74,26 @@ fn replace_all() {
   if kept.size != 900_000 or kept[0].position != 999 or kept[899_999].position != 999_899_000 {
     panic("the wrong markers were kept")
   }
+}
+
+// Each marker is more urgent than the last, so what's drawn first depends on the lane's far end.
+fn long_markers(marker_length: Int) {
+  Console.print("markers {marker_length.with_commas()} pixels long")
+  bounds = Rect { x: 0, y: 0, width: 16, height: 2000 }
+  var bar = Scrollbar(bounds, 1_000_000_000, visible: 50, options: Options { marker_length })
+  bar.add_markers(List.filled_by(marker_count, i => Marker { position: 1000 * i, priority: i }))
+
+  length = min(marker_length, bounds.height)
+  timed("list the clusters", 20, _ => {
+    clusters = bar.clusters()
+    if clusters.size != bounds.height / length { panic("{clusters.size} clusters were drawn") }
+    if clusters.sum(cluster => cluster.members.size) != marker_count { panic("a marker was lost") }
+  })
+
+  timed("hit a cluster", 20, y => {
+    :cluster(found) = bar.hit(12, y) else panic("there's no cluster at {y}")
+    if found.rect.y != y - y % length { panic("the wrong cluster is at {y}") }
+  })
 }
 
 fn timed<E>(job: Str, times: Int, step: fn(Int) fails E) {
