@@ -283,6 +283,24 @@ pub fn Scrollbar.clusters(self) -> List<Cluster> {
   claim every cluster in result { stands_for_members(cluster, @scale, @layout) }
   claim are_apart(result, @layout)
 
+  // Each is as long as was asked, if the lane allows, and is never drawn outside the lane.
+  claim every cluster in result {
+    (start, length) = @layout.along(cluster.rect)
+    length == min(@options.marker_length, @layout.length)
+      and 0 <= start
+      and start + length <= @layout.length
+      and @layout.spans_lane(cluster.rect)
+  }
+
+  // By default, every marker is drawn on just its own pixel.
+  claim if @options.marker_length == 1 {
+    every cluster in result {
+      every member in cluster.members {
+        @layout.along(cluster.rect) == (@scale.marker_pixel(member.position), 1)
+      }
+    }
+  }
+
   @markers.clusters(@scale, @layout)
 }
 

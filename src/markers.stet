@@ -109,14 +109,31 @@ pub fn Markers.follow(edit self, batch: Batch) -> List<Marker> fails BadEdits {
 }
 
 pub fn Markers.clusters(self, scale: Scale, layout: Layout) -> List<Cluster> {
+  claim result.flat_map(cluster => cluster.members) == @in_order
+  claim every cluster in result { stands_for_members(cluster, scale, layout) }
+  claim are_apart(result, layout)
+
   by_pixel = @clusters_by_pixel(scale, layout)
   if scale.marker_length() == 1 { return by_pixel }
-  @combine_overlaps(by_pixel, scale)
+  @combine_overlaps(by_pixel, scale, layout)
 }
 
 // Keeps the clusters that have room to be drawn, and gives them the members of the others.
-fn Markers.combine_overlaps(self, by_pixel: [Cluster], scale: Scale) -> List<Cluster> {
+fn Markers.combine_overlaps(
+  self,
+  by_pixel: [Cluster],
+  scale: Scale,
+  layout: Layout,
+) -> List<Cluster> {
   from self
+
+  proved require by_pixel.flat_map(cluster => cluster.members) == @in_order
+  proved require every cluster in by_pixel { stands_for_members(cluster, scale, layout) }
+  proved require are_by_pixel(by_pixel, scale)
+
+  claim result.flat_map(cluster => cluster.members) == @in_order
+  claim every cluster in result { stands_for_members(cluster, scale, layout) }
+  claim are_apart(result, layout)
 
   candidates = by_pixel.map(cluster => Candidate {
     start: start_of(cluster.shown, scale),
@@ -126,9 +143,27 @@ fn Markers.combine_overlaps(self, by_pixel: [Cluster], scale: Scale) -> List<Clu
   leaders = choose_leaders(candidates, scale.marker_length())
   var clusters = List<Cluster>(), first = 0, end = 0
   for i, leader in leaders {
+    invariant 0 <= first <= end <= @in_order.size
+    invariant by_pixel[..i].flat_map(cluster => cluster.members) == @in_order[..end]
+    invariant clusters.flat_map(cluster => cluster.members) == @in_order[..first]
+    invariant every cluster in clusters { stands_for_members(cluster, scale, layout) }
+    invariant are_apart(clusters, layout)
+
+    // The markers from `first` to `end` are those so far of the cluster that's drawn next.
+    invariant if i < leaders.size {
+      next = by_pixel[leaders[i]]
+      (leaders[i] >= i or @in_order[first..end].has(next.shown))
+        and (every marker in @in_order[first..end] { can_stand_for(next.shown, marker, scale) })
+        and every cluster in clusters { ends_before(cluster, next, layout) }
+    } else {
+      first == end
+    }
+
     end += by_pixel[i].members.size
     if leaders.get(i + 1) == leader { continue }
     drawn = by_pixel[leader]
+    prove @in_order[first..end].has(drawn.shown)
+    prove every marker in @in_order[first..end] { can_stand_for(drawn.shown, marker, scale) }
     clusters.push(Cluster { rect: drawn.rect, shown: drawn.shown, members: @in_order[first..end] })
     first = end
   }
@@ -140,9 +175,9 @@ fn Markers.combine_overlaps(self, by_pixel: [Cluster], scale: Scale) -> List<Clu
 fn Markers.clusters_by_pixel(self, scale: Scale, layout: Layout) -> List<Cluster> {
   claim result.flat_map(cluster => cluster.members) == @in_order
   claim every cluster in result { stands_for_members(cluster, scale, layout) }
-  claim are_apart(result, layout)
+  claim are_by_pixel(result, scale)
 
-  // These are just the clusters that `cluster_near` chooses among.
+  // These are just the clusters that `cluster_of` gives.
   claim every marker in @in_order { result.has(@cluster_of(marker, scale, layout)) }
   claim every cluster in result {
     @in_order.has(cluster.shown) and cluster == @cluster_of(cluster.shown, scale, layout)
@@ -153,9 +188,7 @@ fn Markers.clusters_by_pixel(self, scale: Scale, layout: Layout) -> List<Cluster
     // The clusters so far hold just the markers that are done.
     invariant clusters.flat_map(cluster => cluster.members) == @in_order[..done]
     invariant if @in_order.get(done) is some(next) {
-      every cluster in clusters {
-        layout.along(cluster.rect).0 < scale.marker_pixel(next.position)
-      }
+      every cluster in clusters { pixel_of(cluster, scale) < scale.marker_pixel(next.position) }
     }
 
     invariant if @in_order.get(done) is some(next) {
@@ -212,6 +245,18 @@ pub fn Markers.cluster_near(
   before = @cluster_in_reach(next - 1, pixel, reach, scale, layout)
   after = @cluster_in_reach(next, pixel, reach, scale, layout)
   prove every other in @clusters(scale, layout) {
+    layout.along(other.rect) == (pixel_of(other, scale), 1)
+  }
+
+  prove if before is some((distance, cluster)) {
+    @clusters(scale, layout).has(cluster) and layout.along(cluster.rect) == (pixel - distance, 1)
+  }
+
+  prove if after is some((distance, cluster)) {
+    @clusters(scale, layout).has(cluster) and layout.along(cluster.rect) == (pixel + distance, 1)
+  }
+
+  prove every other in @clusters(scale, layout) {
     if layout.along(other.rect).0 < pixel {
       next > 0 and layout.along(other.rect).0 <= scale.marker_pixel(@in_order[next - 1].position)
     } else {
@@ -248,7 +293,7 @@ fn Markers.cluster_in_reach(
 fn Markers.cluster_of(self, marker: Marker, scale: Scale, layout: Layout) -> Cluster {
   proved require @in_order.has(marker)
 
-  claim layout.along(result.rect).0 == scale.marker_pixel(marker.position)
+  claim pixel_of(result, scale) == scale.marker_pixel(marker.position)
 
   first = @count_before(scale.marker_pixel(marker.position), scale)
   first_cluster(@in_order[first..], scale, layout)
@@ -271,8 +316,9 @@ fn first_cluster(markers: [Marker], scale: Scale, layout: Layout) -> Cluster {
   claim 1 <= result.members.size <= markers.size
     and result.members == markers[..result.members.size]
   claim stands_for_members(result, scale, layout)
+  claim is_on_one_pixel(result, scale)
   claim if markers.get(result.members.size) is some(next) {
-    layout.along(result.rect).0 < scale.marker_pixel(next.position)
+    pixel_of(result, scale) < scale.marker_pixel(next.position)
   }
 
   pixel = scale.marker_pixel(markers[0].position)
@@ -301,29 +347,54 @@ fn miss(cluster: Cluster, pixel: Coordinate, scale: Scale) -> Int {
   (pixel - pixel.clamp(start, start + scale.marker_length() - 1)).abs()
 }
 
-// The cluster is drawn on its members' pixel of the lane, and shows one that no other is more
-// urgent than.
+// The cluster is drawn around the pixel of one of its members, which can stand for them all.
 pub spec fn stands_for_members(cluster: Cluster, scale: Scale, layout: Layout) -> Bool {
   layout.spans_lane(cluster.rect)
     and cluster.members.has(cluster.shown)
-    and every member in cluster.members {
-      member.priority <= cluster.shown.priority
-        and layout.along(cluster.rect) == (scale.marker_pixel(member.position), 1)
-    }
+    and layout.along(cluster.rect) == (start_of(cluster.shown, scale), scale.marker_length())
+    and every member in cluster.members { can_stand_for(cluster.shown, member, scale) }
 }
 
-// No two clusters are on the same pixel.
-pub spec fn are_apart(clusters: [Cluster], layout: Layout) -> Bool {
-  every j in 0..clusters.size {
-    every i in 0..j {
-      layout.along(clusters[i].rect).0 < layout.along(clusters[j].rect).0
-    }
+// The member is no more urgent than the one that's shown, and their rectangles would share a pixel.
+spec fn can_stand_for(shown: Marker, member: Marker, scale: Scale) -> Bool {
+  member.priority <= shown.priority
+    and (start_of(member, scale) - start_of(shown, scale)).abs() < scale.marker_length()
+}
+
+spec fn pixel_of(cluster: Cluster, scale: Scale) -> Int {
+  scale.marker_pixel(cluster.shown.position)
+}
+
+spec fn is_on_one_pixel(cluster: Cluster, scale: Scale) -> Bool {
+  every member in cluster.members {
+    scale.marker_pixel(member.position) == pixel_of(cluster, scale)
   }
 }
 
-// How many pixels along the lane a cluster is from a pixel.
+// Each cluster's members are on one pixel, and those pixels are in order.
+spec fn are_by_pixel(clusters: [Cluster], scale: Scale) -> Bool {
+  every j in 0..clusters.size {
+    is_on_one_pixel(clusters[j], scale)
+      and every i in 0..j { pixel_of(clusters[i], scale) < pixel_of(clusters[j], scale) }
+  }
+}
+
+// The clusters are in order, and no two are drawn on the same pixel.
+pub spec fn are_apart(clusters: [Cluster], layout: Layout) -> Bool {
+  every j in 0..clusters.size {
+    every i in 0..j { ends_before(clusters[i], clusters[j], layout) }
+  }
+}
+
+spec fn ends_before(early: Cluster, late: Cluster, layout: Layout) -> Bool {
+  (start, length) = layout.along(early.rect)
+  start + length <= layout.along(late.rect).0
+}
+
+// How many pixels along the lane a pixel is from the nearest one of a cluster's rectangle.
 pub spec fn distance_from(cluster: Cluster, pixel: Int, layout: Layout) -> Int {
-  (layout.along(cluster.rect).0 - pixel).abs()
+  (start, length) = layout.along(cluster.rect)
+  if pixel < start { start - pixel } else { max(pixel - (start + length - 1), 0) }
 }
 
 // A press at `pixel` picks the nearer of two clusters, then the more urgent, and then the earlier.

@@ -99,6 +99,12 @@ pub fn Scale.marker_length(self) -> Extent { min(@wanted_marker_length, @track) 
 // The first pixel of the rectangle around a marker's pixel. An even length's spare pixel goes
 // toward the end, and a rectangle that would stick out of the lane slides back in.
 pub fn Scale.marker_start(self, pixel: Size) -> Int {
+  spec last = result + @marker_length() - 1
+
+  claim 0 <= result and last < @track
+  claim last - pixel >= pixel - result or last == @track - 1
+  claim last - pixel <= pixel - result + 1 or result == 0
+
   (pixel - (@marker_length() - 1) / 2).clamp(0, @track - @marker_length())
 }
 
