@@ -77,8 +77,10 @@ pub fn Markers.follow(edit self, batch: Batch) -> List<Marker> fails BadEdits {
 
   var removed = List<Marker>(), kept = 0
   for i in 0..@in_order.size {
-    // The markers from i on are untouched, and each earlier one has been handed back or moved.
+    // The markers from i on are untouched.
     invariant every k in i..before.size { @in_order[k] == before[k] }
+
+    // Each earlier one has been handed back or moved.
     invariant removed == on_removed(before[..i], batch.edits)
     invariant have_moved(
       on_kept(before[..i], batch.edits),
@@ -143,6 +145,7 @@ fn Markers.combine_overlaps(
   leaders = choose_leaders(candidates, scale.marker_length())
   var clusters = List<Cluster>(), first = 0, end = 0
   for i, leader in leaders {
+    // The pixels so far hold the markers up to `end`, and the finished clusters those to `first`.
     invariant 0 <= first <= end <= @in_order.size
     invariant by_pixel[..i].flat_map(cluster => cluster.members) == @in_order[..end]
     invariant clusters.flat_map(cluster => cluster.members) == @in_order[..first]
@@ -161,6 +164,8 @@ fn Markers.combine_overlaps(
 
     end += by_pixel[i].members.size
     if leaders.get(i + 1) == leader { continue }
+
+    // That was the last pixel with this leader, so its cluster is complete.
     drawn = by_pixel[leader]
     prove @in_order[first..end].has(drawn.shown)
     prove every marker in @in_order[first..end] { can_stand_for(drawn.shown, marker, scale) }
@@ -203,8 +208,10 @@ fn Markers.clusters_by_pixel(self, scale: Scale, layout: Layout) -> List<Cluster
 
     cluster = first_cluster(@in_order[done..], scale, layout)
 
-    // No earlier marker is on this pixel, so a search from any member finds this cluster.
+    // No earlier marker is on this pixel.
     prove @count_before(scale.marker_pixel(@in_order[done].position), scale) == done
+
+    // So a search from any member finds this cluster.
     prove every i in done..done + cluster.members.size {
       @cluster_of(@in_order[i], scale, layout) == cluster
     }
@@ -244,6 +251,8 @@ pub fn Markers.cluster_near(
   next = @count_before(pixel, scale)
   before = @cluster_in_reach(next - 1, pixel, reach, scale, layout)
   after = @cluster_in_reach(next, pixel, reach, scale, layout)
+
+  // Every rectangle is one pixel, those two are drawn, and no other lies between them.
   prove every other in @clusters(scale, layout) {
     layout.along(other.rect) == (pixel_of(other, scale), 1)
   }

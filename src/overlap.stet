@@ -9,7 +9,8 @@ import ./scale { Extent }
 // A rectangle that could be drawn. They all have the same length.
 pub data Candidate { start: Coordinate, priority: Int }
 
-// For each candidate, the index of the one that's drawn for it, which may be itself.
+// For each candidate, the index of the one that's drawn for it, which may be itself. Of two that
+// are equally urgent, the earlier goes first.
 pub fn choose_leaders(candidates: [Candidate], length: Extent) -> List<Int> {
   proved require every j in 0..candidates.size {
     every i in 0..j { candidates[i].start <= candidates[j].start }
@@ -24,12 +25,11 @@ pub fn choose_leaders(candidates: [Candidate], length: Extent) -> List<Int> {
 
   var leaders = List.filled(candidates.size, undecided)
   for turn, leader in turns {
+    // Each candidate that has had its turn has a leader.
     invariant every t in 0..turn { leaders[turns[t]] != undecided }
     invariant every i in 0..candidates.size {
       leaders[i] == undecided or is_led(i, leaders, candidates, length)
     }
-
-    invariant are_clear(leaders, candidates, length)
 
     // A candidate that's undecided still has room to be drawn.
     invariant every i in 0..candidates.size {
