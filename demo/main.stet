@@ -20,7 +20,7 @@ fn main() {
     Rect { x: 52, y: 50, width: 26, height: 300 },
     line_count,
     visible_lines,
-    Options { marker_lane: 12 },
+    Options { marker_lane: 12, marker_length: 4 },
   )
   bar.add_markers(scattered_markers())
   var panels: List<Html> = [draw(bar, "At the start")]

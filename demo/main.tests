@@ -12,4 +12,8 @@ test "the demo draws each step of its session" {
 
   // The view of the error, before and after 500 million earlier lines are dropped.
   expect picture.contains(each("line 960,170,237", "line 460,170,237"))
+
+  // Only markers are as wide as the lane, and each is 4 pixels long.
+  markers = picture.count("width='12'")
+  expect markers > 0 and picture.count("width='12' height='4'") == markers
 }
