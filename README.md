@@ -37,9 +37,9 @@ The bounds are split lengthwise into the track and a lane for markers, so the th
 - **Dragging** moves the thumb with the pointer.
 - **A precision drag** (`is_precise`) is ten times slower, and ten times slower again for each 32 pixels that the pointer is to the side of the bar. Those further steps stop at one position a pixel, so every line can be reached.
 - **A press on the track** turns a page. After 400 ms it repeats every 50 ms, until the thumb is under the pointer.
-- **A press on a cluster,** or within 3 pixels of one in the lane, centers the marker that it shows.
+- **A press on a cluster,** or within 3 pixels of its rectangle in the lane, centers the marker that it shows.
 
-`Options`, the last argument of `Scrollbar(…)`, sets those distances and times, the axis, the lane's thickness (6) and the thumb's least length (24).
+`Options`, the last argument of `Scrollbar(…)`, sets those distances and times, the axis, the lane's thickness (6), the thumb's least length (24) and [a marker's length](#longer-markers) (1).
 
 | Call | What it does |
 |-|-|
@@ -58,6 +58,33 @@ To follow a growing log, see whether `offset == max_offset()` before `set_conten
 `Scrollbar(…)` and `set_bounds` fail with `BadBounds` if the bounds are under 4 pixels long, no thicker than the lane, or have a size or a pixel beyond 32 bits. Hide the bar then. Other ranges are checked at run time, so a negative length, span, marker position or number in an `Edit` panics, as does a pointer beyond 32 bits.
 
 With a million markers, test/large.stet measured about 0.1 s to add them, 3 ms for `clusters()`, 15 ms to add a batch at the very start, and microseconds for a hit or a move. A hit reads its whole cluster, which takes over 1 ms if they all share a pixel. Each `add_markers` sorts the markers after its earliest one again, so add those that are out of order in batches: 40,000 added singly, from last to first, took 3 s.
+
+## Longer markers
+A marker is one pixel long, which is a hairline on a fine screen. `marker_length` sets its length along the bar, on either axis:
+
+```stet
+import ui/scrollbar { Marker, Options, Rect, Scrollbar }
+
+fn main() {
+  bounds = Rect { x: 0, y: 0, width: 16, height: 600 }
+  var bar = Scrollbar(bounds, 1_000_000_000, 50, Options { marker_length: 5 })
+  bar.add_markers([
+    Marker { position: 745_000_000, priority: 1, id: 1 },  // A search hit, on pixel 447.
+    Marker { position: 750_000_000, priority: 9, id: 2 },  // An error, on pixel 450.
+  ])
+
+  for cluster in bar.clusters() {
+    Console.print("{cluster.rect.height} pixels from {cluster.rect.y}")  // 5 pixels from 448
+    Console.print("marker {cluster.shown.id} of {cluster.members.size}")  // marker 2 of 2
+  }
+}
+```
+
+- **The rectangle** grows evenly to both sides of the shown marker's pixel, with any spare pixel toward the end of the bar. At an end it slides back into the lane, and if it's longer than the lane, it fills it.
+- **Rectangles never overlap,** so none hides another, and you can draw them in any order. The most urgent marker is drawn, and its cluster takes in every marker whose rectangle would overlap its own. Then the same is done with those that are left. So a member's pixel may be outside its cluster's rectangle, by less than that rectangle's length.
+- **Its range** is 1 to 2^31 − 1, as for `min_thumb`, and a value outside that panics.
+
+Above a length of 1, a hit or a press in the lane lists all the clusters. With a million markers on a bar of 2,000 pixels, test/large.stet measured about 6 ms for a hit or for `clusters()`. So with that many, call `hit` once a frame, and not at every pointer event.
 
 ## Edits
 When the content changes anywhere but at its end, say what changed, and the view and the markers stay on their lines. Here's a log that keeps its last 1,000:
@@ -120,8 +147,10 @@ These hold on either axis, wherever the bar is, and for any options.
 - If the pointer and the sizes stay as they are, ticking at each `next_tick()` always gets the thumb to the pointer.
 
 **Markers**
-- Every marker that's been added and not removed is in exactly one cluster. That cluster is on the marker's pixel of the lane, shares it with no other, and shows a member that none is more urgent than.
-- A press on a drawn cluster finds it. Elsewhere in the lane, it finds the nearest within `marker_reach`, then the more urgent, and then the earlier. It never finds one that isn't drawn.
+- Every marker that's been added and not removed is in exactly one cluster. That cluster shows a member that none is more urgent than, and overlaps where the marker would be drawn by itself. At the default length, it's on just the marker's pixel.
+- A cluster is never drawn outside the lane, and shares no pixel with another.
+- Its rectangle is `marker_length` long, or fills a shorter lane, whatever has changed since the bar was made. It's centered on the shown marker's pixel, with any spare pixel toward the end, or is as near to that as the lane allows.
+- A press anywhere on a drawn cluster finds it. Elsewhere in the lane, it finds the nearest rectangle within `marker_reach`, then the more urgent, and then the earlier. It never finds one that isn't drawn.
 - That press brings the shown marker to the middle of the view, or as near as the ends allow.
 
 **Edits**
@@ -137,4 +166,5 @@ These hold on either axis, wherever the bar is, and for any options.
 - That an ordinary drag scrolls far enough in short content, and after its first move, a change of speed, growth or an edit.
 - That a stroke of many moves in one direction is no longer with precision than without. It may lead by one position, if earlier precise moves had begun that one.
 - Which of several equally urgent markers is shown, and the order of those at one position.
+- Which cluster a long marker joins, if it would overlap two.
 - Which reason is given for refusing bounds.

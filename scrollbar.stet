@@ -277,7 +277,7 @@ pub fn Scrollbar.retain_markers(edit self, keep: pure fn(Marker) -> Bool) {
   @markers.retain(keep)
 }
 
-// The clusters to draw, from the start of the track to its end.
+// The clusters to draw, from the start of the track to its end. They never overlap.
 pub fn Scrollbar.clusters(self) -> List<Cluster> {
   claim result.flat_map(cluster => cluster.members) == @markers.in_order
   claim every cluster in result { stands_for_members(cluster, @scale, @layout) }
