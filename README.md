@@ -135,22 +135,26 @@ These hold on either axis, wherever the bar is, and for any options.
 - A change of size by `set_content` or `set_bounds` keeps the offset, unless it would be beyond the new end, and doesn't end a press.
 
 **Dragging**
-- Grabbing the thumb and letting go without moving changes neither the offset nor the thumb. One move straight out and one back restore the exact offset, at either speed.
+- Grabbing the thumb and letting go without moving changes neither the offset nor the thumb. One move straight along the bar and one back restore the exact offset, if both are precise or both are ordinary.
 - A drag never scrolls against the pointer, even if the content has changed since its last move.
 - No move takes the thumb further than the pointer went, whatever came before it. Where a position is longer than a pixel, that's rounded up to a whole position.
-- After any moves, changes of speed or growth, a precision move goes no further than an ordinary one would in its place. It also goes no further than its speed allows, rounded up to a whole position. Both are about one move at a time.
-- The first ordinary move after a grab keeps the same spot of the thumb under the pointer, or else stops at an end. That leaves out content with fewer offsets than the thumb has pixels to travel.
+- A single precision move goes no further than an ordinary one would in its place, whatever came before it. Nor does it go further than its speed allows, rounded up to a whole position.
+- The first ordinary move after a grab keeps the same spot of the thumb under the pointer, or else stops at an end. That leaves out content so short that one position moves the thumb more than a pixel.
+
+That the thumb keeps up with the pointer after that first move is only tested.
 
 **Paging**
 - A press on the track turns one page, and a tick, move or release turns those that are due by `repeat_delay` and `repeat_interval`.
-- They're whole pages, toward the pointer. They stop early only at an end of the content, or at the first page that brings the thumb under the pointer. Paging never takes the thumb past it.
+- They're whole pages, in the direction that the press chose. None is turned while the thumb is at or past the pointer.
+- Otherwise they stop early only at an end of the content, or at the first page that brings the thumb under the pointer. Paging never takes the thumb past it.
 - If the pointer and the sizes stay as they are, ticking at each `next_tick()` always gets the thumb to the pointer.
 
 **Markers**
-- Every marker that's been added and not removed is in exactly one cluster. That cluster shows a member that none is more urgent than, and overlaps where the marker would be drawn by itself. At the default length, it's on just the marker's pixel.
+- Every marker that's been added and not removed is in exactly one cluster, which shows one of its most urgent members.
+- At the default length, a cluster is drawn on its members' own pixel. A longer one overlaps the rectangle that each member would have by itself, but may not cover that member's pixel.
 - A cluster is never drawn outside the lane, and shares no pixel with another.
-- Its rectangle is `marker_length` long, or fills a shorter lane, whatever has changed since the bar was made. It's centered on the shown marker's pixel, with any spare pixel toward the end, or is as near to that as the lane allows.
-- A press anywhere on a drawn cluster finds it. Elsewhere in the lane, it finds the nearest rectangle within `marker_reach`, then the more urgent, and then the earlier. It never finds one that isn't drawn.
+- A cluster's rectangle is `marker_length` long, or fills a shorter lane, whatever has changed since the bar was made. It's centered on the shown marker's pixel, with any spare pixel toward the end, or is as near to that as the lane allows.
+- A press anywhere on a drawn cluster finds it. Elsewhere in the lane, it finds the nearest rectangle within `marker_reach`. Of two as near, it finds the more urgent, and then the earlier. It never finds one that isn't drawn.
 - That press brings the shown marker to the middle of the view, or as near as the ends allow.
 
 **Edits**
@@ -162,7 +166,8 @@ These hold on either axis, wherever the bar is, and for any options.
 
 ## What's only tested
 - That a precision drag is as fast as its speed, and that small moves add up. If the length changes or a log is edited at every event, it keeps at least half of that speed.
-- That a drag waits for a pointer that's beyond an end, and that an ordinary one keeps its spot on the thumb there as the content grows.
+- That a drag waits for a pointer that's beyond an end, and that an ordinary one keeps its spot on the thumb there as the content grows. [REVIEWS.md](REVIEWS.md) has two cases that the tests miss, where these go wrong.
+- That dragging back to the grab restores the exact offset after several moves, or with the pointer off to the side.
 - That an ordinary drag scrolls far enough in short content, and after its first move, a change of speed, growth or an edit.
 - That a stroke of many moves in one direction is no longer with precision than without. It may lead by one position, if earlier precise moves had begun that one.
 - Which of several equally urgent markers is shown, and the order of those at one position.
