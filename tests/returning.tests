@@ -1,6 +1,7 @@
 // Drags that come back to the grab after the content has grown.
 
-import ./helpers { bar_of, billion, change, on_track }
+import scrollbar { Options, Rect, Scrollbar }
+import ./helpers { bar_of, billion, bounds, change, on_track }
 
 test "a wobble keeps my place if a line arrives during it" {
   var bar = bar_of(billion, offset: 500_800_000)
@@ -45,4 +46,57 @@ test "coming back doesn't restore an offset that an edit has given to another li
   bar.move(on_track(301))
   bar.move(on_track(300))
   expect bar.offset == 500_801_000
+}
+
+test "after any drag, growth that didn't show hasn't cost me my place at the grab" (
+  place: u32,
+  steps: List<(i8, u8)>,
+) {
+  for length in [300, 590, 600, 2000, billion, Int.max_value() / 2] {
+    for (stride, most_lines) in [(1, 2), (1, 255), (5, 255)] {
+      bar = bar_of(length, offset: Int(place) * 7919 % (length - 49))
+      expect_place_kept(
+        bar,
+        length,
+        steps.map(((pixels, lines)) => (stride * pixels, Int(lines) % (most_lines + 1))),
+      )
+    }
+  }
+}
+
+test "nor on a small bar, where growth changes which position a pixel rounds to" {
+  (track, length) = (each(20, 40), each(6..45))
+  var bar = Scrollbar(Rect { ..bounds, height: track }, length, 1, Options { min_thumb: 6 })
+  for offset in 0..length {
+    bar.scroll_to(offset)
+    for stride in [-4, -3, -2, -1, 1, 2, 3, 4] {
+      for moves in 1..=6 {
+        // The pointer goes out in one move, a line arrives, and it comes back in even strides.
+        path =
+          List.filled_by(moves, done => (stride * (moves - done), if done == 0 { 1 } else { 0 }))
+        expect_place_kept(bar, length, path)
+      }
+    }
+  }
+}
+
+// Each step moves to some pixels from the grab, and then adds some lines, unless that would show.
+fn expect_place_kept(start: Scrollbar, first_length: Int, steps: [(Int, Int)]) {
+  var bar = copy start, length = first_length
+  (grab, visible) = (start.thumb().y + 3, first_length - start.max_offset())
+  bar.press(on_track(grab))
+  for (pixels, lines) in steps {
+    bar.move(on_track(grab + pixels))
+    var grown = copy bar, unmoved = copy start
+    grown.set_content(length + lines, visible)
+    unmoved.set_content(length + lines, visible)
+    if grown.thumb() == bar.thumb() and unmoved.thumb() == start.thumb() {
+      bar = grown
+      length += lines
+    }
+
+    var back = copy bar
+    back.move(on_track(grab))
+    expect back.offset == start.offset
+  }
 }
