@@ -16,13 +16,14 @@
 10. A batch that's refused changes nothing.
 11. A marker is never drawn outside its lane.
 12. If I leave `marker_length` alone, every answer is as it was before there was such an option.
+13. Growth too small to move the thumb doesn't cost me my place when I drag back to where I grabbed it.
 
 ## Other rules
 - If all of the content is in view, the thumb fills the track. Otherwise it's at least 2 pixels shorter.
 - A visible span of 0 counts as 1.
 - A view at the end doesn't follow growth.
 - Edits with the same start put their new positions in the batch's order. So a replacement starts after what earlier edits inserted there.
-- Dragging back to the grab's pixel restores the exact offset, unless the speed, a size or the offset was changed in between.
+- Dragging back to the grab's pixel restores the exact offset, if the speed, the sizes, the bounds and the offset were left alone in between. An ordinary drag also restores it after growth at the end, if no growth moved or resized the thumb, and that offset still puts the thumb where it was grabbed. After other changes, it needn't.
 - Changing a drag's speed never makes the content jump, so the pointer may end up away from the thumb. The change waits for a later move if the slower speed would otherwise outrun the faster. So a pointer that's beyond an end has to come back before a slower drag scrolls, unless that drag has since scrolled on into new content.
 - A precision drag waits for a pointer that's beyond an end, as an ordinary one does.
 - A drag that's held beyond an end doesn't leap to a new end. It carries on pixel for pixel, so the new end may take a second grab.

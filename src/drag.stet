@@ -19,13 +19,16 @@ type Distance = Int where -2 * most_pixels - 1 <= it <= 2 * most_pixels + 1
 pub type Drag {
   anchor_pixel: Coordinate,
   pub readonly anchor_offset: Position,
+  // The anchor as it was before any changes of size, for a pointer that comes back to it.
+  grab_pixel: Coordinate,
+  grab_offset: Position,
   // Where the pointer was last seen.
   pub readonly pixel: Coordinate,
   precision: Precision = 0,
 }
 
 pub fn Drag.new(pixel: Coordinate, offset: Position) -> Drag {
-  Drag { anchor_pixel: pixel, anchor_offset: offset, pixel }
+  Drag { anchor_pixel: pixel, anchor_offset: offset, grab_pixel: pixel, grab_offset: offset, pixel }
 }
 
 // Moves the pointer while the content is at `offset`, and returns the new offset.
@@ -102,6 +105,8 @@ fn Drag.follow(edit self, scale: Scale, offset: Position, pixel: Coordinate) -> 
   claim @precision == 0 or is_slow_enough(scale, @precision, pixel - old @pixel, result - offset)
 
   distance = pixel - @pixel
+  is_returning = @is_returning_to_grab(scale, pixel)
+  if is_returning and pixel == @grab_pixel { @set_anchor(@grab_pixel, @grab_offset) }
 
   // After growth, pixels that scrolled nothing may stand for millions of positions. To make them up
   // would lose the reader's place.
@@ -110,17 +115,21 @@ fn Drag.follow(edit self, scale: Scale, offset: Position, pixel: Coordinate) -> 
   if is_lagging and @precision == 0 {
     // The anchor stays, so that the thumb still waits for a pointer that's on its way back.
     @pixel = pixel
+    if is_returning {
+      return hurried(scale, offset, distance, @offset_under_pointer(scale))
+    }
+
     return nudged(scale, offset, distance)
   }
 
-  if is_lagging { (@anchor_pixel, @anchor_offset) = (@pixel, offset) }
+  if is_lagging { @set_anchor(@pixel, offset) }
 
   spec from = @pixel - @anchor_pixel
   @pixel = pixel
 
   // One of those positions is kept, or else a slow drag would stall whenever growth finished one.
   if is_lagging and @offset_under_pointer(scale) == offset {
-    (@anchor_pixel, @anchor_offset) = (pixel, offset + distance.sign())
+    @set_anchor(pixel, offset + distance.sign())
   }
 
   // After a change of scale, the pointer may be ahead of the thumb. The thumb waits for it to come
@@ -130,6 +139,16 @@ fn Drag.follow(edit self, scale: Scale, offset: Position, pixel: Coordinate) -> 
   proof ordinary_is_no_jump(scale, @anchor_offset, from, pixel - @anchor_pixel, offset)
   proof precision_is_no_jump(scale, @precision, distance, offset, wanted)
   if distance > 0 { max(wanted, offset) } else { min(wanted, offset) }
+}
+
+// Whether an ordinary drag is heading for its grab, whose offset would still put the thumb there.
+fn Drag.is_returning_to_grab(self, scale: Scale, pixel: Coordinate) -> Bool {
+  require @anchor_offset <= scale.max_offset()
+
+  @precision == 0
+    and (@grab_pixel - @pixel).sign() == (pixel - @pixel).sign()
+    and @grab_offset <= scale.max_offset()
+    and @distance_to(scale, @grab_offset) == @grab_pixel - @anchor_pixel
 }
 
 // Moves the anchor to `new_offset`, after a change that the pointer didn't make. `scale` and
@@ -160,6 +179,13 @@ pub fn Drag.carry_over(
 
   @anchor_pixel = Int(pixel.clamp(-most_pixels - 1, most_pixels))  // No pointer can go further.
   @anchor_offset = new_offset
+  if new_offset != offset { (@grab_pixel, @grab_offset) = (@anchor_pixel, new_offset) }
+}
+
+// Carries on as if the thumb had been grabbed at this pixel and offset.
+fn Drag.set_anchor(edit self, pixel: Coordinate, offset: Position) {
+  (@anchor_pixel, @anchor_offset) = (pixel, offset)
+  (@grab_pixel, @grab_offset) = (pixel, offset)
 }
 
 // Whether the pointer has left the anchor, and gone as far as an end of the content or beyond it.
@@ -216,6 +242,22 @@ fn nudged(scale: Scale, offset: Position, distance: Distance) -> Position {
 
   moved = dragged(scale, offset, distance)
   if moved != offset { moved } else { scale.nearest_offset(i128(offset) + distance.sign()) }
+}
+
+// Drags as near to `wanted` as it can without a jump. This rounds up, since a thumb that fell any
+// further behind might not get back to the grab with the pointer.
+fn hurried(scale: Scale, offset: Position, distance: Distance, wanted: Position) -> Position {
+  require max(offset, wanted) <= scale.max_offset()
+
+  claim is_no_jump(scale, distance, offset, result)
+
+  if scale.max_offset() < scale.travel() {
+    most = (i128(distance.abs()) * scale.max_offset()).div_round(scale.travel(), :up) else never
+    return Int(i128(wanted).clamp(offset - most, offset + most))
+  }
+
+  pixels = scale.thumb_start(wanted) - scale.thumb_start(offset)
+  if pixels.abs() <= distance.abs() { wanted } else { dragged(scale, offset, distance) }
 }
 
 fn dragged_precisely(
