@@ -16,6 +16,7 @@ import ./src/markers {
 }
 import ./src/paging { Direction, Paging, page_toward }
 import ./src/scale { Scale }
+import ./src/thumb { Thumb }
 
 pub type Axis = layout.Axis
 pub type BadBounds = layout.BadBounds
@@ -253,13 +254,19 @@ fn Scrollbar.update(edit self, new_layout: Layout, new_scale: Scale, offset: Pos
   proved require new_layout.axis == @options.axis
     and new_layout.marker_thickness == @options.marker_lane
 
+  before = @placed_thumb()
+  after = Thumb { scale: new_scale, offset, track_start: new_layout.track_start() }
   if edit @gesture is :dragging(held) and (new_scale != @scale or offset != @offset) {
-    held.carry_over(@scale, @offset, new_scale, offset)
+    held.carry_over(before, after)
   }
 
   @layout = new_layout
   @scale = new_scale
   @offset = offset
+}
+
+fn Scrollbar.placed_thumb(self) -> Thumb {
+  Thumb { scale: @scale, offset: @offset, track_start: @layout.track_start() }
 }
 
 // Adds markers, in any order. One large batch is quicker than many small ones that are out of

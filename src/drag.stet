@@ -6,6 +6,7 @@
 
 import ./layout { Coordinate }
 import ./scale { Position, Scale, most_pixels, thumb_keeps_gap }
+import ./thumb { Thumb }
 
 // How many times the drag is slowed by `slowdown`. An ordinary drag's is 0.
 pub type Precision = Int where it >= 0
@@ -151,41 +152,40 @@ fn Drag.is_returning_to_grab(self, scale: Scale, pixel: Coordinate) -> Bool {
     and @distance_to(scale, @grab_offset) == @grab_pixel - @anchor_pixel
 }
 
-// Moves the anchor to `new_offset`, after a change that the pointer didn't make. `scale` and
-// `offset` are from before the change.
+// Moves the anchor to the new offset, after a change that the pointer didn't make.
 //
-// The new anchor is the pixel that stood for `offset`, and not the pointer's. That keeps any
+// The new anchor is the pixel that stood for the old offset, and not the pointer's. That keeps any
 // movement that hasn't scrolled yet, so a slow drag doesn't stall in content that grows every
 // frame.
-pub fn Drag.carry_over(
-  edit self,
-  scale: Scale,
-  offset: Position,
-  new_scale: Scale,
-  new_offset: Position,
-) {
-  require offset <= scale.max_offset() and @anchor_offset <= scale.max_offset()
-  require new_offset <= new_scale.max_offset()
+pub fn Drag.carry_over(edit self, before: Thumb, after: Thumb) {
+  require @anchor_offset <= before.scale.max_offset()
 
-  claim @anchor_offset == new_offset and @pixel == old @pixel
+  claim @anchor_offset <= after.scale.max_offset() and @pixel == old @pixel
 
-  var pixel = @anchor_pixel + @distance_to(scale, offset)
+  var pixel = @pixel_for(before)
 
   // At an end, the pointer keeps its spot on the thumb instead. Each new line takes the thumb a
   // whole pixel off the end, and those would add up.
-  if @precision == 0 and @has_reached_an_end(scale) {
-    pixel += new_scale.thumb_start(new_offset) - scale.thumb_start(offset)
+  if @precision == 0 and @has_reached_an_end(before.scale) {
+    pixel = after.pixel_at(pixel - before.first_pixel())
   }
 
-  @anchor_pixel = Int(pixel.clamp(-most_pixels - 1, most_pixels))  // No pointer can go further.
-  @anchor_offset = new_offset
-  if new_offset != offset { (@grab_pixel, @grab_offset) = (@anchor_pixel, new_offset) }
+  (@anchor_pixel, @anchor_offset) = (pixel, after.offset)
+  if after.offset != before.offset { (@grab_pixel, @grab_offset) = (@anchor_pixel, after.offset) }
 }
 
 // Carries on as if the thumb had been grabbed at this pixel and offset.
 fn Drag.set_anchor(edit self, pixel: Coordinate, offset: Position) {
   (@anchor_pixel, @anchor_offset) = (pixel, offset)
   (@grab_pixel, @grab_offset) = (pixel, offset)
+}
+
+// The pixel that stands for the thumb's offset.
+fn Drag.pixel_for(self, thumb: Thumb) -> Coordinate {
+  require @anchor_offset <= thumb.scale.max_offset()
+
+  pixel = @anchor_pixel + @distance_to(thumb.scale, thumb.offset)
+  Int(pixel.clamp(-most_pixels - 1, most_pixels))  // No pointer can go further.
 }
 
 // Whether the pointer has left the anchor, and gone as far as an end of the content or beyond it.

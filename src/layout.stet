@@ -34,6 +34,7 @@ pub type Layout {
   track_thickness: Extent,
   pub readonly marker_thickness: Extent,
 }
+  claim (if @axis is :vertical { @y } else { @x }) + @length - 1 <= most_pixels
 
 pub fn Layout.new(bounds: Rect, axis: Axis, marker_thickness: Extent) -> Layout fails BadBounds {
   (length, thickness) = along_and_across(axis, bounds.width, bounds.height)
@@ -93,8 +94,11 @@ pub fn Layout.coordinate(self, x: Coordinate, y: Coordinate) -> Coordinate {
   if @axis is :vertical { y } else { x }
 }
 
+// The coordinate of the track's first pixel.
+pub fn Layout.track_start(self) -> Coordinate { @coordinate(@x, @y) }
+
 // How many pixels from the start of the track such a coordinate is.
-pub fn Layout.track_pixel(self, coordinate: Coordinate) -> Int { coordinate - @coordinate(@x, @y) }
+pub fn Layout.track_pixel(self, coordinate: Coordinate) -> Int { coordinate - @track_start() }
 
 // The lane that a point is in, or none if it's outside the bounds.
 pub fn Layout.lane_at(self, x: Coordinate, y: Coordinate) -> Lane? {

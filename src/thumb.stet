@@ -1,0 +1,18 @@
+// Where the thumb is on screen, so that a drag can tell which side of it the pointer is on.
+
+import ./layout { Coordinate }
+import ./scale { Position, Scale, most_pixels }
+
+pub data Thumb { scale: Scale, offset: Position, track_start: Coordinate }
+  where offset <= scale.max_offset() and track_start + (scale.track - 1) <= most_pixels
+
+pub fn Thumb.first_pixel(self) -> Coordinate { @track_start + @scale.thumb_start(@offset) }
+
+pub fn Thumb.last_pixel(self) -> Coordinate { @first_pixel() + (@scale.thumb_length() - 1) }
+
+// The pixel that's `spot` pixels into the thumb, or the nearest one that's on it.
+pub fn Thumb.pixel_at(self, spot: Int) -> Coordinate {
+  claim @first_pixel() <= result <= @last_pixel()
+
+  @first_pixel() + spot.clamp(0, @scale.thumb_length() - 1)
+}
