@@ -1,7 +1,7 @@
 // The thumb's wait for a pointer that has gone beyond an end.
 
-import scrollbar { Scrollbar }
-import ./helpers { bar_of, change, on_track }
+import scrollbar { Rect, Scrollbar }
+import ./helpers { bar_of, billion, bounds, change, on_track }
 
 test "after history loads in a short chat, the thumb goes with the pointer to the end" {
   var bar = bar_of(100, offset: 50)
@@ -43,4 +43,44 @@ fn expect_wait_until(waiting: Scrollbar, y: Int, outward: Int) {
     regrabbed.move(on_track(y - outward * pixels))
     expect bar.offset == regrabbed.offset
   }
+}
+
+test "the thumb goes with the pointer if the content changes again on the way back" {
+  var bar = bar_of(1000, offset: 100)
+  bar.press(on_track(70))
+  bar.move(on_track(-20))
+  bar.apply_edits([change(0, 0, 5000)])
+  bar.move(on_track(20))
+  bar.set_content(30_000, 50)
+  expect bar.offset == 5000 and bar.thumb().y == 96 and bar.thumb().height == 24
+  for y in 21..=400 { bar.move(on_track(y)) }
+  expect bar.thumb().y >= 377
+}
+
+test "and if the wheel turns again on the way back" {
+  var bar = bar_of(1000)
+  bar.press(on_track(10))
+  bar.move(on_track(9))
+  bar.scroll_by(500)
+  bar.move(on_track(11))
+  bar.scroll_by(-500)
+  for y in 12..=300 { bar.move(on_track(y)) }
+  expect bar.thumb().y >= 271
+}
+
+test "and if the bar moves toward the pointer" {
+  var bar = Scrollbar(Rect { ..bounds, y: 100, height: each(500, 600) }, billion, 50)
+  bar.press(on_track(110))
+  bar.move(on_track(-50))
+  bar.set_bounds(bounds)
+  for y in -49..=100 { bar.move(on_track(y)) }
+  expect bar.thumb().y >= 77
+}
+
+test "and if growth took it from the pointer before they got to the start" {
+  var bar = bar_of(billion, offset: billion / 2)
+  bar.press(on_track(300))
+  bar.set_content(2 * billion, 50)
+  for y in -50..=100 { bar.move(on_track(y)) }
+  expect bar.thumb().y >= 77
 }
