@@ -7,7 +7,7 @@ pub module
 
 must only panic explicitly
 
-import ./src/drag { Drag, Precision, is_no_jump, is_slow_enough }
+import ./src/drag { Drag, Precision, is_no_jump, is_slow_enough, keeps_up }
 import ./src/edits { Batch, are_in_order, are_within, growth, is_removed, moved }
 import ./src/layout { Layout }
 import ./src/markers {
@@ -494,7 +494,8 @@ spec fn view_followed(changes: [Edit], before: Scrollbar, after: Scrollbar) -> B
 }
 
 // A drag only scrolled the way that the pointer went, no further than it, and slowly if it was
-// asked to. Paging went toward where the pointer had been.
+// asked to. If it wasn't, it didn't leave the thumb behind. Paging went toward where the pointer
+// had been.
 spec fn obeyed(pointer: Pointer, before: Scrollbar, after: Scrollbar) -> Bool {
   to = before.layout.coordinate(pointer.x, pointer.y)
   match before.gesture {
@@ -502,6 +503,7 @@ spec fn obeyed(pointer: Pointer, before: Scrollbar, after: Scrollbar) -> Bool {
     :dragging(held) => (to > held.pixel or after.offset <= before.offset)
       and (to < held.pixel or after.offset >= before.offset)
       and is_no_jump(before.scale, to - held.pixel, before.offset, after.offset)
+      and (pointer.is_precise or went_with(held.pixel, to, before, after))
       and (not pointer.is_precise
         or is_slow_enough(
           before.scale,
@@ -511,6 +513,14 @@ spec fn obeyed(pointer: Pointer, before: Scrollbar, after: Scrollbar) -> Bool {
         ))
     :paging(held) => turned_pages(held, before.pages_due(held, pointer.time), before, after)
   }
+}
+
+// Once the pointer had passed over the thumb, the thumb went with it.
+spec fn went_with(from: Coordinate, to: Coordinate, before: Scrollbar, after: Scrollbar) -> Bool {
+  (start, length) = before.layout.along(before.thumb())
+  pixel = before.layout.track_pixel(from)
+  to_far_edge = if to > from { start + length - 1 - pixel } else { pixel - start }
+  keeps_up(before.scale, to - from, max(to_far_edge, 0), before.offset, after.offset)
 }
 
 // How many whole `precision_step`s the pointer is from the nearest pixel across the bounds.

@@ -308,6 +308,27 @@ fn stretched_travel(scale: Scale, precision: Precision) -> Int {
   pixels
 }
 
+// Between two offsets, the thumb went with the pointer for all of a distance but the pixels that it
+// waited, or else got to an end. Where a position is longer than a pixel, it may fall short by less
+// than a position.
+pub spec fn keeps_up(
+  scale: Scale,
+  distance: Int,
+  waited: Int,
+  from: Position,
+  to: Position,
+) -> Bool {
+  if max(from, to) > scale.max_offset() { return false }
+  pixels = distance.abs() - waited
+  if pixels <= 0 or to == if distance > 0 { scale.max_offset() } else { 0 } { return true }
+  (low, high) = if distance > 0 { (from, to) } else { (to, from) }
+  if scale.max_offset() < scale.travel() {
+    return (high - low + 1) * scale.travel() > pixels * scale.max_offset()
+  }
+
+  scale.thumb_start(high) - scale.thumb_start(low) >= pixels
+}
+
 // Between two offsets, the thumb went no further than this many pixels. Where a position is longer
 // than a pixel, that's rounded up to a whole position.
 pub spec fn is_no_jump(scale: Scale, pixels: Int, from: Position, to: Position) -> Bool {

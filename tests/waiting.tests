@@ -1,7 +1,7 @@
 // The thumb's wait for a pointer that has gone beyond an end.
 
 import scrollbar { Rect, Scrollbar }
-import ./helpers { bar_of, billion, bounds, change, on_track }
+import ./helpers { bar_of, billion, bounds, change, on_track, precisely }
 
 test "after history loads in a short chat, the thumb goes with the pointer to the end" {
   var bar = bar_of(100, offset: 50)
@@ -83,4 +83,55 @@ test "and if growth took it from the pointer before they got to the start" {
   bar.set_content(2 * billion, 50)
   for y in -50..=100 { bar.move(on_track(y)) }
   expect bar.thumb().y >= 77
+}
+
+// Something that happens to the view, and not by the pointer.
+type Upset = grow(u16) | load_history(u16) | scroll(i16) | set_length(u16) | set_bounds(i8, u8)
+
+fn upset(edit bar: Scrollbar, how: Upset) {
+  match how {
+    :grow(lines) => bar.set_content(bar.max_offset() + 50 + lines, 50)
+    :load_history(lines) => { bar.apply_edits([change(0, 0, lines)]) }
+    :scroll(distance) => bar.scroll_by(distance)
+    :set_length(length) => bar.set_content(length, 50)
+    :set_bounds(y, less) => bar.set_bounds(Rect { ..bounds, y, height: 600 - Int(less) })
+  }
+}
+
+type Event = upset(Upset) | move(i8, Bool) | fling(i8)
+
+test "whatever came before, the thumb goes once an ordinary drag has passed over it" (
+  grabbed: u16,
+  events: List<Event>,
+) {
+  var bar = bar_of(each(53, 100, 1000, billion), offset: 20)
+  var y = bar.thumb().y + Int(grabbed) % bar.thumb().height
+  bar.press(on_track(y))
+  for event in events.first_items(20) {
+    match event {
+      :upset(how) => upset(edit bar, how)
+      :move(pixels, is_precise) => {
+        y += pixels
+        bar.move(if is_precise { precisely(y) } else { on_track(y) })
+      }
+      :fling(pixels) => {
+        y += 6 * Int(pixels)
+        bar.move(on_track(y))
+      }
+    }
+
+    if bar.offset > 0 { expect_to_go_when_passed(bar, y, way: -1) }
+    if bar.offset < bar.max_offset() { expect_to_go_when_passed(bar, y, way: 1) }
+  }
+}
+
+// Moves from `y` a pixel at a time, over the thumb if that's ahead, and on by one position's
+// length.
+fn expect_to_go_when_passed(start: Scrollbar, y: Int, way: Int) {
+  var bar = copy start
+  thumb = bar.thumb()
+  to_far_edge = if way > 0 { thumb.y + thumb.height - 1 - y } else { y - thumb.y }
+  position = (bar.track().height - thumb.height).ceil_div(bar.max_offset())
+  for pixels in 1..=max(to_far_edge, 0) + position { bar.move(on_track(y + way * pixels)) }
+  expect bar.offset != start.offset
 }
