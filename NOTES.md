@@ -17,6 +17,7 @@
 11. A marker is never drawn outside its lane.
 12. If I leave `marker_length` alone, every answer is as it was before there was such an option.
 13. Growth too small to move the thumb doesn't cost me my place when I drag back to where I grabbed it.
+14. In an ordinary drag, the thumb never goes on waiting for a pointer that has passed over it, but for rounding to a whole position.
 
 ## Other rules
 - If all of the content is in view, the thumb fills the track. Otherwise it's at least 2 pixels shorter.

@@ -429,10 +429,11 @@ pub fn Scrollbar.move(edit self, pointer: Pointer) {
 
   coordinate = @layout.coordinate(pointer.x, pointer.y)
   precision = @precision_at(pointer)
+  placed = @placed_thumb()
   match edit @gesture {
     :idle => {}
     :paging(held) => held.pointer = coordinate
-    :dragging(held) => @offset = held.move(@scale, @offset, coordinate, precision)
+    :dragging(held) => @offset = held.move(placed, coordinate, precision)
   }
 }
 

@@ -32,8 +32,35 @@ pub fn Drag.new(pixel: Coordinate, offset: Position) -> Drag {
   Drag { anchor_pixel: pixel, anchor_offset: offset, grab_pixel: pixel, grab_offset: offset, pixel }
 }
 
-// Moves the pointer while the content is at `offset`, and returns the new offset.
-pub fn Drag.move(
+// Moves the pointer, and returns the new offset.
+pub fn Drag.move(edit self, thumb: Thumb, pixel: Coordinate, precision: Precision) -> Position {
+  require @anchor_offset <= thumb.scale.max_offset()
+
+  if pixel != @pixel { @limit_slack(thumb, is_forward: pixel > @pixel) }
+  @scroll(thumb.scale, thumb.offset, pixel, precision)
+}
+
+// Pixels that scrolled nothing have to be taken back before an ordinary drag scrolls the other way.
+// This forgets those that would take the pointer past the thumb, unless they're only rounding.
+fn Drag.limit_slack(edit self, thumb: Thumb, is_forward: Bool) {
+  require @anchor_offset <= thumb.scale.max_offset()
+
+  if @precision > 0 or @is_in_step(thumb.scale, thumb.offset) { return }
+  limit = thumb.longest_wait(@pixel, is_forward)
+  until = @anchor_pixel + @distance_to(thumb.scale, thumb.offset)
+  is_too_long = if is_forward { until > limit } else { until < limit }
+  if is_too_long { @set_anchor(limit, thumb.offset) }
+}
+
+// Whether the pointer stands for `offset`, and is short of the ends.
+fn Drag.is_in_step(self, scale: Scale, offset: Position) -> Bool {
+  require @anchor_offset <= scale.max_offset()
+
+  @offset_under_pointer(scale) == offset and not @has_reached_an_end(scale)
+}
+
+// Moves the pointer at a speed that may be new, and returns the new offset.
+fn Drag.scroll(
   edit self,
   scale: Scale,
   offset: Position,

@@ -16,3 +16,9 @@ pub fn Thumb.pixel_at(self, spot: Int) -> Coordinate {
 
   @first_pixel() + spot.clamp(0, @scale.thumb_length() - 1)
 }
+
+// The furthest that a pointer can go from `pixel`, forward or back, while the thumb waits for it.
+// That's to the thumb's far edge, or nowhere if it has already passed that.
+pub fn Thumb.longest_wait(self, pixel: Coordinate, is_forward: Bool) -> Coordinate {
+  if is_forward { max(pixel, @last_pixel()) } else { min(pixel, @first_pixel()) }
+}
