@@ -135,3 +135,36 @@ fn expect_to_go_when_passed(start: Scrollbar, y: Int, way: Int) {
   for pixels in 1..=max(to_far_edge, 0) + position { bar.move(on_track(y + way * pixels)) }
   expect bar.offset != start.offset
 }
+
+test "the thumb waits for the pointer whether a short log grows at once or line by line" {
+  var bar = bar_of(100)
+  bar.press(on_track(10))
+  bar.move(on_track(400))
+  for length in each(101, 1000)..=1000 { bar.set_content(length, 50) }
+  expect bar.thumb().y == 30 and bar.thumb().height == 30
+  for y in reverse 40..400 {
+    bar.move(on_track(y))
+    expect bar.offset == 50
+  }
+
+  bar.move(on_track(39))
+  expect bar.offset == 48
+  for y in reverse 10..39 { bar.move(on_track(y)) }
+  expect bar.offset == 0
+}
+
+test "once the thumb has the pointer again, growth takes it away as in any drag" {
+  var bar = bar_of(100)
+  bar.press(on_track(10))
+  bar.move(on_track(320))
+  bar.set_content(200, 50)  // A position is 3 pixels, and a thumb that lags takes one at each move.
+
+  // Either the pointer comes back to the thumb, or the thumb catches up with it.
+  way = each(-1, 1)
+  end = if way > 0 { 421 } else { 100 }
+  for pixels in 1..=(end - 320).abs() { bar.move(on_track(320 + way * pixels)) }
+  bar.set_content(2000, 50)
+  y = bar.thumb().y
+  bar.move(on_track(end - 5))
+  expect bar.thumb().y == y - 5
+}
