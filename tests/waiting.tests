@@ -168,3 +168,27 @@ test "once the thumb has the pointer again, growth takes it away as in any drag"
   bar.move(on_track(end - 5))
   expect bar.thumb().y == y - 5
 }
+
+test "however many changes come while the thumb waits, the pointer keeps its spot on it" (
+  grabbed: u16,
+  beyond: u8,
+  upsets: List<Upset>,
+) {
+  outward = each(-1, 1)
+  var bar = bar_of(each(53, 100, 1000, billion), offset: if outward > 0 { billion } else { 0 })
+  spot = Int(grabbed) % bar.thumb().height
+  var y = bar.thumb().y + spot
+  bar.press(on_track(y))
+  y += outward * (1 + Int(beyond))
+  bar.move(on_track(y))
+  for how in upsets {
+    upset(edit bar, how)
+    gap = (y - spot_on_thumb(bar, spot)) * outward
+    if gap == 0 { break }  // The thumb has come to the pointer, so the wait is over.
+    if gap > 0 {
+      expect_wait_until(bar, spot_on_thumb(bar, spot), outward)
+      y -= outward * (gap / 4)
+      bar.move(on_track(y))
+    }
+  }
+}
