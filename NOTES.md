@@ -29,7 +29,7 @@
 - A precision drag waits for a pointer that's beyond an end, as an ordinary one does.
 - A drag that's held beyond an end doesn't leap to a new end. It carries on pixel for pixel, so the new end may take a second grab.
 - A drag's speed needn't be exact while the content changes at every event, since each change rounds it to a whole pixel and position. But a precision drag keeps going.
-- Growth or an edit during a drag moves the thumb away from the pointer, and the drag carries on from where the thumb is. But an ordinary drag that's beyond an end keeps its spot on the thumb, so on the way back, the thumb waits for the pointer. If that spot isn't on the thumb after the change, as when the thumb has shrunk, the thumb's nearest pixel takes its place.
+- Growth or an edit during a drag moves the thumb away from the pointer, and the drag carries on from where the thumb is. But an ordinary drag that's beyond an end keeps its spot on the thumb, so on the way back, the thumb waits for the pointer. If that spot isn't on the thumb after the change, as when the thumb has shrunk, the thumb's nearest pixel takes its place. This lasts through any number of changes, a bar that moves included, until the pointer and its spot have met. If a change takes the spot past the pointer, the drag carries on from where the thumb is.
 - Pixels that scrolled nothing, such as those beyond an end, may have room to scroll after growth, an edit or a turn of the wheel. No drag jumps to make them up. The next move that way scrolls at least one position, as does each ordinary move while the thumb still lags.
 - Paging keeps an even pace of one page for each repeat, however long it's held.
 - Paging turns whole pages, and never reverses during a press. It ignores how far aside the pointer is. It turns nothing while the thumb is at or past the pointer, and starts again if the pointer moves on, or growth or an edit takes the thumb back.

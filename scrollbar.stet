@@ -256,9 +256,7 @@ fn Scrollbar.update(edit self, new_layout: Layout, new_scale: Scale, offset: Pos
 
   before = @placed_thumb()
   after = Thumb { scale: new_scale, offset, track_start: new_layout.track_start() }
-  if edit @gesture is :dragging(held) and (new_scale != @scale or offset != @offset) {
-    held.carry_over(before, after)
-  }
+  if edit @gesture is :dragging(held) and after != before { held.carry_over(before, after) }
 
   @layout = new_layout
   @scale = new_scale

@@ -7,6 +7,7 @@
 import ./layout { Coordinate }
 import ./scale { Position, Scale, most_pixels, thumb_keeps_gap }
 import ./thumb { Thumb }
+import ./wait { Wait }
 
 // How many times the drag is slowed by `slowdown`. An ordinary drag's is 0.
 pub type Precision = Int where it >= 0
@@ -26,6 +27,7 @@ pub type Drag {
   // Where the pointer was last seen.
   pub readonly pixel: Coordinate,
   precision: Precision = 0,
+  wait: Wait? = none,
 }
 
 pub fn Drag.new(pixel: Coordinate, offset: Position) -> Drag {
@@ -36,8 +38,28 @@ pub fn Drag.new(pixel: Coordinate, offset: Position) -> Drag {
 pub fn Drag.move(edit self, thumb: Thumb, pixel: Coordinate, precision: Precision) -> Position {
   require @anchor_offset <= thumb.scale.max_offset()
 
-  if pixel != @pixel { @limit_slack(thumb, is_forward: pixel > @pixel) }
-  @scroll(thumb.scale, thumb.offset, pixel, precision)
+  if pixel == @pixel { return thumb.offset }
+  @notice_end(thumb)
+
+  // A change may have taken the thumb past the pointer, and then the drag carries on from there.
+  if @wait is some(wait) and not wait.is_beyond(@pixel, thumb) {
+    if @pixel_for(thumb) != @pixel { @set_anchor(@pixel, thumb.offset) }
+    @wait = none
+  }
+
+  @limit_slack(thumb, is_forward: pixel > @pixel)
+  offset = @scroll(thumb.scale, thumb.offset, pixel, precision)
+  is_back = @wait is some(wait) and not wait.is_beyond(pixel, thumb)
+  if is_back or (offset != thumb.offset and @is_in_step(thumb.scale, offset)) { @wait = none }
+  offset
+}
+
+// Starts a wait, if an ordinary drag has got to an end.
+fn Drag.notice_end(edit self, thumb: Thumb) {
+  require @anchor_offset <= thumb.scale.max_offset()
+
+  if @wait is not none or @precision > 0 or not @has_reached_an_end(thumb.scale) { return }
+  @wait = Wait { is_forward: @pixel > @anchor_pixel, spot: @pixel_for(thumb) - thumb.first_pixel() }
 }
 
 // Pixels that scrolled nothing have to be taken back before an ordinary drag scrolls the other way.
@@ -189,16 +211,17 @@ pub fn Drag.carry_over(edit self, before: Thumb, after: Thumb) {
 
   claim @anchor_offset <= after.scale.max_offset() and @pixel == old @pixel
 
-  var pixel = @pixel_for(before)
-
-  // At an end, the pointer keeps its spot on the thumb instead. Each new line takes the thumb a
-  // whole pixel off the end, and those would add up.
-  if @precision == 0 and @has_reached_an_end(before.scale) {
-    pixel = after.pixel_at(pixel - before.first_pixel())
+  @notice_end(before)
+  if @wait is some(wait) {
+    // At an end, the pointer keeps its spot on the thumb instead. Each new line takes the thumb a
+    // whole pixel off the end, and those would add up.
+    (@anchor_pixel, @anchor_offset) = (wait.until(after), after.offset)
+  } else if after.scale != before.scale or after.offset != before.offset {
+    (@anchor_pixel, @anchor_offset) = (@pixel_for(before), after.offset)
   }
 
-  (@anchor_pixel, @anchor_offset) = (pixel, after.offset)
-  if after.offset != before.offset { (@grab_pixel, @grab_offset) = (@anchor_pixel, after.offset) }
+  if after.offset != before.offset { @set_anchor(@anchor_pixel, after.offset) }
+  if @wait is some(wait) and wait.until(after) == @pixel { @wait = none }
 }
 
 // Carries on as if the thumb had been grabbed at this pixel and offset.
