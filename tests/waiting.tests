@@ -192,3 +192,42 @@ test "however many changes come while the thumb waits, the pointer keeps its spo
     }
   }
 }
+
+test "a drift to the side scrolls nothing while the pointer is beyond the start" {
+  var bar = bar_of(billion)
+  bar.press(on_track(10))
+  path: List<(Int, Int)> =
+    each([(47, -200), (46, -100)], [(47, -199), (46, -200), (47, -201), (47, -100)])
+  for (x, y) in path {
+    bar.move(precisely(y, x))
+    expect bar.offset == 0
+  }
+}
+
+test "nor does letting go of Shift, and the drag is ordinary once the pointer is back" {
+  var bar = bar_of(billion)
+  bar.press(on_track(10))
+  bar.move(precisely(-200, x: 47))
+  for (y, offset) in [(-100, 0), (10, 0), (110, 173_611_102)] {
+    bar.move(on_track(y))
+    expect bar.offset == offset
+  }
+}
+
+test "nor does either of them beyond the far end" {
+  var bar = bar_of(billion, offset: 999_999_950)
+  bar.press(on_track(590))
+  bar.move(precisely(800, x: 47))
+  bar.move(each(precisely(700, x: 46), on_track(700)))
+  expect bar.offset == 999_999_950
+}
+
+test "a precision drag that has gone on into new content along the bar can turn back at once" {
+  var bar = bar_of(100, offset: 50)
+  bar.press(on_track(310))
+  bar.move(precisely(320))
+  bar.set_content(576_000_050, 50)
+  bar.move(precisely(500))
+  bar.move(precisely(499))
+  expect bar.offset == 50 + 179 * 100_000
+}
