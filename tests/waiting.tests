@@ -1,6 +1,6 @@
 // The thumb's wait for a pointer that has gone beyond an end.
 
-import scrollbar { Rect, Scrollbar }
+import scrollbar { Pointer, Rect, Scrollbar }
 import ./helpers { bar_of, billion, bounds, change, on_track, precisely }
 
 test "after history loads in a short chat, the thumb goes with the pointer to the end" {
@@ -230,4 +230,53 @@ test "a precision drag that has gone on into new content along the bar can turn 
   bar.move(precisely(500))
   bar.move(precisely(499))
   expect bar.offset == 50 + 179 * 100_000
+}
+
+type Speed = ordinary | precise | finer | finest
+
+fn at_speed(speed: Speed, y: Int) -> Pointer {
+  match speed {
+    :ordinary => on_track(y)
+    :precise => precisely(y)
+    :finer => precisely(y, x: 47)
+    :finest => precisely(y, x: 500)
+  }
+}
+
+test "at any speeds, the thumb waits until the pointer is back, and then goes at the last one" (
+  first: Speed,
+  moves: List<(u8, Speed)>,
+  last: Speed,
+) {
+  outward = each(-1, 1)
+  var bar = bar_of(each(53, 200, 2000, billion), offset: if outward > 0 { billion } else { 0 })
+  grab = bar.thumb().y + 10
+  bar.press(on_track(grab))
+  var unmoved = copy bar
+  bar.move(at_speed(first, grab + outward * 200))
+  for (pixels, speed) in moves {
+    bar.move(at_speed(speed, grab + outward * pixels))
+    expect bar.offset == unmoved.offset
+  }
+
+  // Only the part of this move that's past the grab scrolls.
+  bar.move(at_speed(last, grab - outward * 120))
+  unmoved.move(at_speed(last, grab - outward * 120))
+  expect bar.offset == unmoved.offset
+}
+
+test "whatever else changes too, nothing scrolls back while the pointer stays beyond the bar" (
+  first: Speed,
+  steps: List<(Upset?, u8, Speed)>,
+) {
+  (edge, outward) = each((-130, -1), (730, 1))  // No upset takes the bar this far.
+  var bar = bar_of(each(53, 200, 2000, billion), offset: if outward > 0 { billion } else { 0 })
+  bar.press(on_track(bar.thumb().y + 10))
+  bar.move(at_speed(first, edge))
+  for (maybe_upset, pixels, speed) in steps {
+    if maybe_upset is some(how) { upset(edit bar, how) }
+    before = bar.offset
+    bar.move(at_speed(speed, edge + outward * pixels))
+    expect (bar.offset - before) * outward >= 0
+  }
 }
