@@ -39,27 +39,42 @@ pub fn Drag.move(edit self, thumb: Thumb, pixel: Coordinate, precision: Precisio
   require @anchor_offset <= thumb.scale.max_offset()
 
   if pixel == @pixel { return thumb.offset }
-  @notice_end(thumb)
-
-  // A change may have taken the thumb past the pointer, and then the drag carries on from there.
-  if @wait is some(wait) and not wait.is_beyond(@pixel, thumb) {
-    if @pixel_for(thumb) != @pixel { @set_anchor(@pixel, thumb.offset) }
-    @wait = none
-  }
-
-  @limit_slack(thumb, is_forward: pixel > @pixel)
+  @approach_thumb(thumb, pixel)
+  if pixel != @pixel { @limit_slack(thumb, is_forward: pixel > @pixel) }
   offset = @scroll(thumb.scale, thumb.offset, pixel, precision)
-  is_back = @wait is some(wait) and not wait.is_beyond(pixel, thumb)
-  if is_back or (offset != thumb.offset and @is_in_step(thumb.scale, offset)) { @wait = none }
+  if edit @wait is some(wait) and precision == 0 { wait.was_ordinary = true }
+  if offset != thumb.offset and @has_caught_up(Thumb { ..thumb, offset }) { @wait = none }
   offset
 }
 
-// Starts a wait, if an ordinary drag has got to an end.
+// Starts a wait, if the pointer has got to an end.
 fn Drag.notice_end(edit self, thumb: Thumb) {
   require @anchor_offset <= thumb.scale.max_offset()
 
-  if @wait is not none or @precision > 0 or not @has_reached_an_end(thumb.scale) { return }
-  @wait = Wait { is_forward: @pixel > @anchor_pixel, spot: @pixel_for(thumb) - thumb.first_pixel() }
+  if @wait is not none or not @has_reached_an_end(thumb.scale) { return }
+  pixel = @pixel_for(thumb)
+  @wait = Wait {
+    is_forward: @pixel > @anchor_pixel,
+    pixel,
+    spot: pixel - thumb.first_pixel(),
+    was_ordinary: @precision == 0,
+  }
+}
+
+// Takes the pointer through as much of a move as the thumb waits for, which is the same at any
+// speed.
+fn Drag.approach_thumb(edit self, thumb: Thumb, pixel: Coordinate) {
+  require @anchor_offset <= thumb.scale.max_offset()
+
+  @notice_end(thumb)
+  wait = @wait else return
+  if (pixel > @pixel) == wait.is_forward and wait.is_beyond(@pixel, thumb) { return }
+
+  // If a change has taken the pointer's spot past it, the wait ends where the pointer is.
+  until = between(wait.until(thumb), @pixel, thumb.longest_wait(@pixel, not wait.is_forward))
+  if @pixel_for(thumb) != until { @set_anchor(until, thumb.offset) }
+  @pixel = between(pixel, @pixel, until)
+  if @pixel == until { @wait = none }
 }
 
 // Pixels that scrolled nothing have to be taken back before an ordinary drag scrolls the other way.
@@ -72,6 +87,23 @@ fn Drag.limit_slack(edit self, thumb: Thumb, is_forward: Bool) {
   until = @anchor_pixel + @distance_to(thumb.scale, thumb.offset)
   is_too_long = if is_forward { until > limit } else { until < limit }
   if is_too_long { @set_anchor(limit, thumb.offset) }
+}
+
+// Whether a drag that has scrolled on into new content has left the thumb nothing to wait for.
+fn Drag.has_caught_up(self, thumb: Thumb) -> Bool {
+  require @anchor_offset <= thumb.scale.max_offset()
+
+  wait = @wait else return false
+
+  // A precision drag's thumb doesn't keep up with the pointer, so anywhere along the bar will do.
+  if not wait.was_ordinary {
+    return 0 < thumb.offset < thumb.scale.max_offset()
+      and 0 <= @pixel - thumb.track_start < thumb.scale.track
+  }
+
+  @precision == 0
+    and @is_in_step(thumb.scale, thumb.offset)
+    and @pixel_for(thumb) == wait.until(thumb)
 }
 
 // Whether the pointer stands for `offset`, and is short of the ends.
@@ -106,7 +138,7 @@ fn Drag.scroll(
   if is_same_speed(scale, precision, @precision) { return @follow(scale, offset, pixel) }
 
   // The new speed applies to this move alone, or else the content would jump.
-  var changed = Drag { ..Drag(@pixel, offset), precision }
+  var changed = Drag { ..Drag(@pixel, offset), precision, wait: @wait }
   is_behind = @is_behind_thumb(scale, offset, pixel)
   was_at_end = @has_reached_an_end(scale)
   at_new_speed = changed.follow(scale, offset, pixel)
@@ -212,9 +244,10 @@ pub fn Drag.carry_over(edit self, before: Thumb, after: Thumb) {
   claim @anchor_offset <= after.scale.max_offset() and @pixel == old @pixel
 
   @notice_end(before)
-  if @wait is some(wait) {
+  if edit @wait is some(wait) and wait.was_ordinary {
     // At an end, the pointer keeps its spot on the thumb instead. Each new line takes the thumb a
     // whole pixel off the end, and those would add up.
+    wait.pixel = none
     (@anchor_pixel, @anchor_offset) = (wait.until(after), after.offset)
   } else if after.scale != before.scale or after.offset != before.offset {
     (@anchor_pixel, @anchor_offset) = (@pixel_for(before), after.offset)
@@ -356,6 +389,11 @@ fn stretched_travel(scale: Scale, precision: Precision) -> Int {
   }
 
   pixels
+}
+
+// The nearest pixel to `pixel` from `one` to `other`, which may be in either order.
+fn between(pixel: Coordinate, one: Coordinate, other: Coordinate) -> Coordinate {
+  pixel.clamp(min(one, other), max(one, other))
 }
 
 // Between two offsets, the thumb went with the pointer for all of a distance but the pixels that it
