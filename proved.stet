@@ -51,6 +51,7 @@ pub fn drag_and_return(edit bar: Scrollbar, grab: Pointer, to: Pointer) -> Bool 
   before = bar.offset
   bar.press(grab)
   bar.move(to)
+  prove bar.has_only_left(grab, before, to)
   bar.release(Pointer { ..to, x: grab.x, y: grab.y })
   bar.offset == before
 }

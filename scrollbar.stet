@@ -588,6 +588,20 @@ internal spec fn Scrollbar.is_paging_toward(
     and @side_of_thumb(held.pointer) != if is_forward { -1 } else { 1 }
 }
 
+// Whether a drag has only gone from a grab of this offset, at the speed that `to` asks for.
+internal spec fn Scrollbar.has_only_left(
+  self,
+  grab: Pointer,
+  offset: Position,
+  to: Pointer,
+) -> Bool {
+  pixel = @layout.coordinate(grab.x, grab.y)
+  @gesture is :dragging(held)
+    and held.anchor_offset == offset
+    and held.has_only_left(pixel, @placed_thumb())
+    and (held.pixel == pixel or held.precision == @precision_at(to))
+}
+
 // How far along the bar the pointer is from the thumb's first pixel.
 internal spec fn Scrollbar.pixels_into_thumb(self, pointer: Pointer) -> Int {
   point = Rect { x: pointer.x, y: pointer.y, width: 1, height: 1 }

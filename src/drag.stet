@@ -26,7 +26,7 @@ pub type Drag {
   grab_offset: Position,
   // Where the pointer was last seen.
   pub readonly pixel: Coordinate,
-  precision: Precision = 0,
+  pub readonly precision: Precision = 0,
   wait: Wait? = none,
 }
 
@@ -36,12 +36,37 @@ pub fn Drag.new(pixel: Coordinate, offset: Position) -> Drag {
 
 // Moves the pointer, and returns the new offset.
 pub fn Drag.move(edit self, thumb: Thumb, pixel: Coordinate, precision: Precision) -> Position {
+  spec scale = thumb.scale
+  spec distance = pixel - old @pixel
+  spec most_waited = (thumb.longest_wait(old @pixel, distance > 0) - old @pixel).abs()
+
   require @anchor_offset <= thumb.scale.max_offset()
+
+  claim result <= scale.max_offset() and @anchor_offset <= scale.max_offset() and @pixel == pixel
+  claim (distance > 0 or result <= thumb.offset) and (distance < 0 or result >= thumb.offset)
+  claim is_no_jump(scale, distance, thumb.offset, result)
+  claim precision == 0 or is_slow_enough(scale, precision, distance, result - thumb.offset)
+  claim precision > 0 or keeps_up(scale, distance, most_waited, thumb.offset, result)
+
+  // The first move keeps the grab as its anchor, and takes on any speed at once.
+  claim if old self == Drag(old @pixel, thumb.offset) and distance != 0 {
+    self == Drag { ..old self, pixel, precision } and result == @offset_under_pointer(scale)
+  }
+
+  // And a move straight back undoes it.
+  claim if (old self).has_only_left(pixel, thumb) and precision == old @precision {
+    result == old @anchor_offset
+  }
 
   if pixel == @pixel { return thumb.offset }
   @approach_thumb(thumb, pixel)
   if pixel != @pixel { @limit_slack(thumb, is_forward: pixel > @pixel) }
+
+  spec left = pixel - @pixel
+  spec slack = @slack(scale, thumb.offset, left > 0)
   offset = @scroll(thumb.scale, thumb.offset, pixel, precision)
+  proof covers_whole_move(thumb, offset, precision, left, slack, distance, most_waited)
+
   if edit @wait is some(wait) and precision == 0 { wait.was_ordinary = true }
   if offset != thumb.offset and @has_caught_up(Thumb { ..thumb, offset }) { @wait = none }
   offset
@@ -66,6 +91,14 @@ fn Drag.notice_end(edit self, thumb: Thumb) {
 fn Drag.approach_thumb(edit self, thumb: Thumb, pixel: Coordinate) {
   require @anchor_offset <= thumb.scale.max_offset()
 
+  claim @anchor_offset <= thumb.scale.max_offset()
+  claim min(old @pixel, pixel) <= @pixel <= max(old @pixel, pixel)
+  claim if old self == Drag(old @pixel, thumb.offset) { self == old self }
+  claim if (old self).has_only_left(pixel, thumb) {
+    self == Drag { ..old self, pixel: @pixel } and @has_only_left(pixel, thumb)
+  }
+
+  proof end_is_on_way_back(self, pixel, thumb)
   @notice_end(thumb)
   wait = @wait else return
   if (pixel > @pixel) == wait.is_forward and wait.is_beyond(@pixel, thumb) { return }
@@ -81,6 +114,14 @@ fn Drag.approach_thumb(edit self, thumb: Thumb, pixel: Coordinate) {
 // This forgets those that would take the pointer past the thumb, unless they're only rounding.
 fn Drag.limit_slack(edit self, thumb: Thumb, is_forward: Bool) {
   require @anchor_offset <= thumb.scale.max_offset()
+
+  claim @anchor_offset <= thumb.scale.max_offset() and @pixel == old @pixel
+  claim @slack(thumb.scale, thumb.offset, is_forward)
+    <= (thumb.longest_wait(@pixel, is_forward) - @pixel).abs()
+  claim if old self == Drag(old @pixel, thumb.offset)
+      or (old self).has_only_left(old @anchor_pixel, thumb) {
+    self == old self
+  }
 
   if @precision > 0 or @is_in_step(thumb.scale, thumb.offset) { return }
   limit = thumb.longest_wait(@pixel, is_forward)
@@ -126,12 +167,21 @@ fn Drag.scroll(
   claim result <= scale.max_offset() and @anchor_offset <= scale.max_offset()
   claim is_no_jump(scale, pixel - old @pixel, offset, result)
   claim precision == 0 or is_slow_enough(scale, precision, pixel - old @pixel, result - offset)
+  claim @pixel == pixel
+  claim (pixel > old @pixel or result <= offset) and (pixel < old @pixel or result >= offset)
+  claim precision > 0 or (old self).kept_up(scale, offset, pixel, result)
 
   // The first move keeps the grab as its anchor, and takes on any speed at once.
   claim if old self == Drag(old @pixel, offset) and pixel != old @pixel {
     self == Drag { ..old self, pixel, precision }
       and (precision > 0 or result == dragged(scale, offset, pixel - old @pixel))
       and (precision == 0 or result == @offset_under_pointer(scale))
+  }
+
+  // And a move straight back undoes it.
+  claim if old self == Drag { ..Drag(pixel, old @anchor_offset), pixel: old @pixel, precision }
+      and offset == (old self).offset_under_pointer(scale) {
+    result == old @anchor_offset
   }
 
   if pixel == @pixel { return offset }
@@ -163,6 +213,7 @@ fn Drag.scroll(
     at_new_speed - offset,
     at_old_speed - offset,
   )
+  proof further_keeps_up(scale, pixel - old @pixel, offset, at_new_speed, at_old_speed)
   if must_wait { return at_old_speed }
   self = changed
   at_new_speed
@@ -185,10 +236,21 @@ fn Drag.follow(edit self, scale: Scale, offset: Position, pixel: Coordinate) -> 
   claim result <= scale.max_offset() and @anchor_offset <= scale.max_offset()
   claim is_no_jump(scale, pixel - old @pixel, offset, result)
   claim @precision == 0 or is_slow_enough(scale, @precision, pixel - old @pixel, result - offset)
+  claim @pixel == pixel
+  claim if pixel > old @pixel { result >= offset } else { result <= offset }
+  claim @precision > 0 or (old self).kept_up(scale, offset, pixel, result)
 
   distance = pixel - @pixel
   is_returning = @is_returning_to_grab(scale, pixel)
   if is_returning and pixel == @grab_pixel { @set_anchor(@grab_pixel, @grab_offset) }
+
+  proof ordinary_keeps_up(
+    scale,
+    @anchor_offset,
+    @pixel - @anchor_pixel,
+    pixel - @anchor_pixel,
+    offset,
+  )
 
   // After growth, pixels that scrolled nothing may stand for millions of positions. To make them up
   // would lose the reader's place.
@@ -275,7 +337,13 @@ fn Drag.pixel_for(self, thumb: Thumb) -> Coordinate {
 fn Drag.has_reached_an_end(self, scale: Scale) -> Bool {
   require @anchor_offset <= scale.max_offset()
 
+  claim if result {
+    @offset_under_pointer(scale) == if @pixel > @anchor_pixel { scale.max_offset() } else { 0 }
+  }
+
   distance = @pixel - @anchor_pixel
+  spec end = if distance > 0 { scale.max_offset() } else { 0 }
+  proof gets_as_far(scale, @precision, distance, @distance_to(scale, end), end - @anchor_offset)
   (distance < 0 and distance <= @distance_to(scale, 0))
     or (distance > 0 and distance >= @distance_to(scale, scale.max_offset()))
 }
@@ -283,6 +351,16 @@ fn Drag.has_reached_an_end(self, scale: Scale) -> Bool {
 // How far from the anchor the pointer has to be to scroll to an offset.
 fn Drag.distance_to(self, scale: Scale, offset: Position) -> i128 {
   require offset <= scale.max_offset() and @anchor_offset <= scale.max_offset()
+
+  // At any speed, the pointer has at least as far to go to an end as the thumb has.
+  claim if offset == 0 { result <= -scale.thumb_start(@anchor_offset) }
+  claim if offset == scale.max_offset() {
+    result >= scale.travel() - scale.thumb_start(@anchor_offset)
+  }
+
+  claim @precision == 0
+    or result.abs() * scale.max_offset()
+      >= (offset - @anchor_offset).abs() * pixels_to_cross(scale, @precision)
 
   if offset == @anchor_offset { return 0 }
   if @precision == 0 {
@@ -322,7 +400,9 @@ fn nudged(scale: Scale, offset: Position, distance: Distance) -> Position {
   require offset <= scale.max_offset()
 
   claim is_no_jump(scale, distance, offset, result)
+  claim keeps_up(scale, distance, 0, offset, result)
 
+  proof ordinary_keeps_up(scale, offset, 0, distance, offset)
   moved = dragged(scale, offset, distance)
   if moved != offset { moved } else { scale.nearest_offset(i128(offset) + distance.sign()) }
 }
@@ -333,6 +413,10 @@ fn hurried(scale: Scale, offset: Position, distance: Distance, wanted: Position)
   require max(offset, wanted) <= scale.max_offset()
 
   claim is_no_jump(scale, distance, offset, result)
+  claim if (wanted - offset) * distance.sign() > 0 {
+    (result - offset) * distance.sign() >= 0
+      and (result == wanted or keeps_up(scale, distance, 0, offset, result))
+  }
 
   if scale.max_offset() < scale.travel() {
     most = (i128(distance.abs()) * scale.max_offset()).div_round(scale.travel(), :up) else never
@@ -396,6 +480,28 @@ fn between(pixel: Coordinate, one: Coordinate, other: Coordinate) -> Coordinate 
   pixel.clamp(min(one, other), max(one, other))
 }
 
+// The thumb was grabbed at `grab`, and has only been dragged since, at one speed.
+pub spec fn Drag.has_only_left(self, grab: Coordinate, thumb: Thumb) -> Bool {
+  if @anchor_offset > thumb.scale.max_offset() { return false }
+  grabbed = Thumb { ..thumb, offset: @anchor_offset }
+  self == Drag { ..Drag(grab, @anchor_offset), pixel: @pixel, precision: @precision }
+    and grabbed.first_pixel() <= grab <= grabbed.last_pixel()
+    and thumb.offset == @offset_under_pointer(thumb.scale)
+}
+
+// How many pixels an ordinary drag has to go, forward or back, before it starts to scroll.
+spec fn Drag.slack(self, scale: Scale, offset: Position, is_forward: Bool) -> Int {
+  if max(offset, @anchor_offset) > scale.max_offset() { return 0 }
+  if @precision > 0 or @is_in_step(scale, offset) { return 0 }
+  to_thumb = @anchor_pixel + @distance_to(scale, offset) - @pixel
+  max(if is_forward { to_thumb } else { -to_thumb }, 0)
+}
+
+// A move to `pixel` kept up between two offsets, once its slack was taken in.
+spec fn Drag.kept_up(self, scale: Scale, from: Position, pixel: Coordinate, to: Position) -> Bool {
+  keeps_up(scale, pixel - @pixel, @slack(scale, from, pixel > @pixel), from, to)
+}
+
 // Between two offsets, the thumb went with the pointer for all of a distance but the pixels that it
 // waited, or else got to an end. Where a position is longer than a pixel, it may fall short by less
 // than a position.
@@ -452,6 +558,27 @@ proof fn keeps_pace(scale: Scale, precision: Precision, from: Int, to: Int, posi
   }
 }
 
+// A precision drag that goes further than some positions need scrolls at least that many.
+proof fn gets_as_far(
+  scale: Scale,
+  precision: Precision,
+  distance: Int,
+  needed: Int,
+  positions: Int,
+) {
+  spec last = scale.max_offset()
+  spec pixels = pixels_to_cross(scale, precision)
+
+  claim if last > 0
+      and distance.abs() >= needed.abs()
+      and needed.abs() * last >= positions.abs() * pixels {
+    precise_scroll(scale, precision, distance) * distance.sign() >= positions.abs()
+  }
+
+  prove if last > 0 { pixels > 0 }
+  prove if distance.abs() >= needed.abs() { distance.abs() * last >= needed.abs() * last }
+}
+
 // An ordinary drag doesn't jump from any offset that's between two distances from its anchor.
 proof fn ordinary_is_no_jump(
   scale: Scale,
@@ -495,6 +622,128 @@ proof fn ordinary_is_no_jump(
   }
 }
 
+// Between two distances from its anchor, an ordinary drag keeps up from the pixel that stands for
+// an offset, and from the first distance if the pointer had got as far as that offset there.
+proof fn ordinary_keeps_up(
+  scale: Scale,
+  anchor: Position,
+  from: Distance,
+  to: Distance,
+  offset: Position,
+) {
+  require max(anchor, offset) <= scale.max_offset()
+
+  spec start = if from == 0 { anchor } else { dragged(scale, anchor, from) }
+  spec end = if to == 0 { anchor } else { dragged(scale, anchor, to) }
+  spec moved = if to > from { max(end, offset) } else { min(end, offset) }
+  spec to_thumb = scale.thumb_start(offset) - (scale.thumb_start(anchor) + from)
+  spec waited = max(if to > from { to_thumb } else { -to_thumb }, 0)
+
+  claim if to > from { start <= end } else { start >= end }
+  claim keeps_up(scale, to - from, waited, offset, moved)
+  claim if start == offset and 0 <= scale.thumb_start(anchor) + from <= scale.travel() {
+    keeps_up(scale, to - from, 0, offset, moved)
+  }
+
+  (travel, last) = (scale.travel(), scale.max_offset())
+  if last > 0 {
+    first = (scale.thumb_start(anchor) + from).clamp(0, travel)
+    second = (scale.thumb_start(anchor) + to).clamp(0, travel)
+    if last < travel {
+      prove scale.offset_at(scale.thumb_start(anchor)) == anchor
+      prove scale.offset_at(scale.thumb_start(offset)) == offset
+      prove -travel < 2 * (start * travel - last * first) <= travel
+      prove -travel < 2 * (end * travel - last * second) <= travel
+      prove -travel < 2 * (offset * travel - last * scale.thumb_start(offset)) <= travel
+      rounding_keeps_up(scale, to - from, waited, offset, scale.thumb_start(offset), end, second)
+      rounding_keeps_up(scale, to - from, 0, start, first, end, second)
+    } else {
+      prove scale.thumb_start(start) == first and scale.thumb_start(end) == second
+      if start != end {
+        thumb_keeps_gap(scale, min(start, end), max(start, end), travel)
+      }
+
+      if end != offset {
+        thumb_keeps_gap(scale, min(end, offset), max(end, offset), travel)
+      }
+    }
+  }
+}
+
+// Two offsets that are each within half a position of a pixel keep up with the gap between those.
+proof fn rounding_keeps_up(
+  scale: Scale,
+  distance: Int,
+  waited: Int,
+  from: Position,
+  first: Int,
+  to: Position,
+  second: Int,
+) {
+  spec travel = scale.travel()
+  spec last = scale.max_offset()
+  spec pixels = distance.abs() - waited
+  spec gap = if distance > 0 { second - first } else { first - second }
+
+  require max(from, to) <= last < travel
+  require -travel < 2 * (from * travel - last * first) <= travel
+  require -travel < 2 * (to * travel - last * second) <= travel
+
+  claim if pixels <= gap { keeps_up(scale, distance, waited, from, to) }
+
+  prove if pixels <= gap { pixels * last <= gap * last }
+}
+
+// If what's left of a move after a wait keeps to its limits, so does the whole distance.
+proof fn covers_whole_move(
+  thumb: Thumb,
+  to: Position,
+  precision: Precision,
+  left: Int,
+  slack: Int,
+  distance: Int,
+  waited: Int,
+) {
+  spec scale = thumb.scale
+  spec from = thumb.offset
+
+  claim if left.abs() <= distance.abs() and is_slow_enough(scale, 0, left, to - from) {
+    is_slow_enough(scale, 0, distance, to - from)
+  }
+
+  claim if left.abs() <= distance.abs() and is_slow_enough(scale, precision, left, to - from) {
+    is_slow_enough(scale, precision, distance, to - from)
+  }
+
+  claim if (left > 0) == (distance > 0) and distance.abs() - waited <= left.abs() - slack {
+    if keeps_up(scale, left, slack, from, to) { keeps_up(scale, distance, waited, from, to) }
+  }
+}
+
+// A pointer that's only been dragged beyond an end gets back to that end before it gets to its grab
+// or passes the thumb.
+proof fn end_is_on_way_back(drag: Drag, grab: Coordinate, thumb: Thumb) {
+  require drag.anchor_offset <= thumb.scale.max_offset()
+
+  spec end = drag.pixel_for(thumb)
+
+  claim if drag.has_only_left(grab, thumb) and drag.has_reached_an_end(thumb.scale) {
+    Drag { ..drag, pixel: end }.has_only_left(grab, thumb)
+      and if drag.pixel > grab {
+        max(grab, thumb.first_pixel()) <= end <= drag.pixel
+      } else {
+        drag.pixel <= end <= min(grab, thumb.last_pixel())
+      }
+  }
+
+  if drag.has_only_left(grab, thumb) and drag.has_reached_an_end(thumb.scale) {
+    back = Drag { ..drag, pixel: end }
+    prove end == grab + drag.distance_to(thumb.scale, thumb.offset)
+    prove end == grab or back.has_reached_an_end(thumb.scale)
+    prove back.offset_under_pointer(thumb.scale) == thumb.offset
+  }
+}
+
 // A precision drag is too slow to get ahead of the pointer.
 proof fn precision_is_no_jump(
   scale: Scale,
@@ -527,6 +776,25 @@ proof fn slower_is_slow_enough(
 ) {
   claim if fast <= slow and is_slow_enough(scale, slow, pixels, positions) {
     is_slow_enough(scale, fast, pixels, positions)
+  }
+}
+
+proof fn further_keeps_up(
+  scale: Scale,
+  distance: Int,
+  from: Position,
+  near: Position,
+  far: Position,
+) {
+  require max(near, far) <= scale.max_offset()
+
+  claim if (if distance > 0 { near <= far } else { near >= far })
+      and keeps_up(scale, distance, 0, from, near) {
+    keeps_up(scale, distance, 0, from, far)
+  }
+
+  if near != far {
+    thumb_keeps_gap(scale, min(near, far), max(near, far), scale.travel())
   }
 }
 
