@@ -574,9 +574,6 @@ proof fn gets_as_far(
       and needed.abs() * last >= positions.abs() * pixels {
     precise_scroll(scale, precision, distance) * distance.sign() >= positions.abs()
   }
-
-  prove if last > 0 { pixels > 0 }
-  prove if distance.abs() >= needed.abs() { distance.abs() * last >= needed.abs() * last }
 }
 
 // An ordinary drag doesn't jump from any offset that's between two distances from its anchor.
@@ -650,14 +647,12 @@ proof fn ordinary_keeps_up(
     first = (scale.thumb_start(anchor) + from).clamp(0, travel)
     second = (scale.thumb_start(anchor) + to).clamp(0, travel)
     if last < travel {
+      // Each offset is within half a position of its pixel.
       prove scale.offset_at(scale.thumb_start(anchor)) == anchor
-      prove scale.offset_at(scale.thumb_start(offset)) == offset
-      prove -travel < 2 * (start * travel - last * first) <= travel
-      prove -travel < 2 * (end * travel - last * second) <= travel
-      prove -travel < 2 * (offset * travel - last * scale.thumb_start(offset)) <= travel
       rounding_keeps_up(scale, to - from, waited, offset, scale.thumb_start(offset), end, second)
       rounding_keeps_up(scale, to - from, 0, start, first, end, second)
     } else {
+      // Both are drawn on their pixels, and offsets are drawn in order.
       prove scale.thumb_start(start) == first and scale.thumb_start(end) == second
       if start != end {
         thumb_keeps_gap(scale, min(start, end), max(start, end), travel)
@@ -690,8 +685,6 @@ proof fn rounding_keeps_up(
   require -travel < 2 * (to * travel - last * second) <= travel
 
   claim if pixels <= gap { keeps_up(scale, distance, waited, from, to) }
-
-  prove if pixels <= gap { pixels * last <= gap * last }
 }
 
 // If what's left of a move after a wait keeps to its limits, so does the whole distance.
@@ -737,10 +730,9 @@ proof fn end_is_on_way_back(drag: Drag, grab: Coordinate, thumb: Thumb) {
   }
 
   if drag.has_only_left(grab, thumb) and drag.has_reached_an_end(thumb.scale) {
+    // The end's own pixel still stands for that end.
     back = Drag { ..drag, pixel: end }
-    prove end == grab + drag.distance_to(thumb.scale, thumb.offset)
     prove end == grab or back.has_reached_an_end(thumb.scale)
-    prove back.offset_under_pointer(thumb.scale) == thumb.offset
   }
 }
 
