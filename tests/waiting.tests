@@ -280,3 +280,33 @@ test "whatever else changes too, nothing scrolls back while the pointer stays be
     expect (bar.offset - before) * outward >= 0
   }
 }
+
+test "a drag that's been ordinary out there keeps its spot after growth, whichever speed came first" {
+  var bar = bar_of(billion, offset: billion)
+  bar.press(on_track(590))
+  (out, further) = each((precisely(700), on_track(701)), (on_track(700), precisely(701)))
+  bar.move(out)
+  bar.move(further)
+  bar.set_content(2 * billion, 50)
+  bar.move(precisely(750))
+  expect_wait_until(bar, spot_on_thumb(bar, 14), outward: 1)
+}
+
+test "with no change during it, a wait ends where the drag got to the end, even off the thumb" {
+  var bar = bar_of(billion, offset: billion / 2)
+  bar.press(on_track(288))
+  bar.set_content(2 * billion, 50)
+  for (y, thumb) in [(800, 576), (720, 576), (719, 575)] {
+    bar.move(on_track(y))
+    expect bar.thumb().y == thumb
+  }
+}
+
+test "a precision drag doesn't wait for a spot that the thumb has shrunk away from" {
+  var bar = bar_of(100)
+  bar.press(on_track(290))
+  bar.move(precisely(-50))
+  bar.set_content(576_000_050, 50)
+  bar.move(precisely(24))
+  expect bar.offset == 100_000
+}
