@@ -1,7 +1,7 @@
 # Notes
 
 ## Open questions
-- What should happen where long markers would overlap? The ticket for `marker_length` doesn't say. If both were drawn, a search hit could hide an error, and a press on the overlap couldn't center both. So I took the spec's "combines markers that share a pixel" to cover any pixel of their rectangles, and they're combined. The price is that a longer marker gives fewer clusters, and a member's own pixel may lie outside its cluster's rectangle.
+- Is the pointer still "beyond an end" once a precision drag has scrolled on into new content? The ticket doesn't say. I took it that it is while it's off the end of the bar, so the thumb waits for it. The price is that a reader who turns back out there has to bring the pointer back before anything scrolls.
 
 ## Rules that must always hold
 1. The thumb touches an end of the track when the content is at that end, and only then.
@@ -31,12 +31,14 @@
 - A drag that has been precise ever since it got to an end stops waiting if it scrolls on into new content, short of the new end, while the pointer is between the bar's ends.
 - A drag that's held beyond an end doesn't leap to a new end. It carries on pixel for pixel, so the new end may take a second grab.
 - A drag's speed needn't be exact while the content changes at every event, since each change rounds it to a whole pixel and position. But a precision drag keeps going.
-- Growth or an edit during a drag moves the thumb away from the pointer, and the drag carries on from where the thumb is. But a drag that's beyond an end, and has been an ordinary one at any time since it got there, keeps its spot on the thumb, so on the way back, the thumb waits for the pointer. If that spot isn't on the thumb after the change, as when the thumb has shrunk, the thumb's nearest pixel takes its place. This lasts through any number of changes, a bar that moves included, until the pointer and its spot have met. If a change takes the spot past the pointer, the drag carries on from where the thumb is.
-- Pixels that scrolled nothing, such as those beyond an end, may have room to scroll after growth, an edit or a turn of the wheel. No drag jumps to make them up. The next move that way scrolls at least one position, as does each ordinary move while the thumb still lags.
+- Growth or an edit during a drag moves the thumb away from the pointer, and the drag carries on from where the thumb is.
+- But a drag that's beyond an end, and has been an ordinary one at any time since it got there, keeps its spot on the thumb, so on the way back, the thumb waits for the pointer. If that spot isn't on the thumb after the change, as when the thumb has shrunk, the thumb's nearest pixel takes its place. This lasts through any number of changes, a bar that moves included, until the pointer and its spot have met. If a change takes the spot past the pointer, the drag carries on from where the thumb is.
+- Pixels that scrolled nothing, such as those beyond an end, may have room to scroll after growth, an edit or a turn of the wheel. No drag jumps to make them up. The next move that way scrolls at least one position, as does each ordinary move while the thumb still lags. They're forgotten once a wait is over.
 - Paging keeps an even pace of one page for each repeat, however long it's held.
 - Paging turns whole pages, and never reverses during a press. It ignores how far aside the pointer is. It turns nothing while the thumb is at or past the pointer, and starts again if the pointer moves on, or growth or an edit takes the thumb back.
 - A late tick, move or release turns all the pages that were due, even those from before an edit. A time that goes backward turns none.
 - Of equally urgent markers, a cluster shows the earliest in the content, and then the first that was added.
+- Long markers that would overlap are combined.
 - A marker that would overlap two drawn rectangles joins the more urgent, and then the earlier, even if the other is nearer.
 - A press that's equally near two clusters picks the more urgent, and then the earlier.
 - A marker beyond the content is kept, and drawn on the last pixel until the content reaches it.

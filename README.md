@@ -36,6 +36,7 @@ The bounds are split lengthwise into the track and a lane for markers, so the th
 
 - **Dragging** moves the thumb with the pointer.
 - **A precision drag** (`is_precise`) is ten times slower, and ten times slower again for each 32 pixels that the pointer is to the side of the bar. Those further steps stop at one position a pixel, so every line can be reached.
+- **A drag beyond an end** leaves the thumb waiting for the pointer to come back, whatever happens to the speed.
 - **A press on the track** turns a page. After 400 ms it repeats every 50 ms, until the thumb is under the pointer.
 - **A press on a cluster,** or within 3 pixels of its rectangle in the lane, centers the marker that it shows.
 
@@ -124,6 +125,11 @@ A batch that's refused changes nothing. It fails with the first of these `BadEdi
 
 Each batch visits every marker. With a million, test/large.stet measured about 5 ms for one edit, which is less than adding a marker at the start, and 0.1 s for 100,000 edits. For plain growth, `set_content` visits none.
 
+## Limits
+- **Rounding can add up if a size changes at every event.** Each change rounds a drag to a whole pixel and position, so in short content the thumb can drift from the pointer, and a trembling hand can scroll. In 1,000 lines, with a visible span that flickers between 50 and 51, a drag to the last of 600 pixels stops at offset 914 of 949.
+- **After growth, a trembling hand beyond an end creeps toward the new end.** Each move outward scrolls, and the thumb waits during each move back. After a billion lines have doubled, 100 wobbles of a pixel on a bar of 600 scroll 347 million.
+- **A marker beyond the content can be shown in place of a real one.** It's drawn on the last pixel, where it may be the most urgent in its cluster. So if you cut the content short with `set_content`, remove those markers with `retain_markers(marker => marker.position < length)`.
+
 ## What's proved
 These hold on either axis, wherever the bar is, and for any options.
 
@@ -140,8 +146,9 @@ These hold on either axis, wherever the bar is, and for any options.
 - No move takes the thumb further than the pointer went, whatever came before it. Where a position is longer than a pixel, that's rounded up to a whole position.
 - A single precision move goes no further than an ordinary one would in its place, whatever came before it. Nor does it go further than its speed allows, rounded up to a whole position.
 - The first ordinary move after a grab keeps the same spot of the thumb under the pointer, or else stops at an end. That leaves out content so short that one position moves the thumb more than a pixel.
+- An ordinary move takes the thumb at least as far as the pointer went past the thumb's far edge, or else to an end, whatever came before it. Where a position is longer than a pixel, each move may fall short by less than a position.
 
-That the thumb keeps up with the pointer after that first move is only tested.
+That the same spot stays under the pointer after the first move is only tested.
 
 **Paging**
 - A press on the track turns one page, and a tick, move or release turns those that are due by `repeat_delay` and `repeat_interval`.
@@ -166,9 +173,10 @@ That the thumb keeps up with the pointer after that first move is only tested.
 
 ## What's only tested
 - That a precision drag is as fast as its speed, and that small moves add up. If the length changes or a log is edited at every event, it keeps at least half of that speed.
-- That a drag waits for a pointer that's beyond an end, and that an ordinary one keeps its spot on the thumb there as the content grows. [REVIEWS.md](REVIEWS.md) has two cases that the tests miss, where these go wrong.
-- That dragging back to the grab restores the exact offset after several moves, or with the pointer off to the side.
-- That an ordinary drag scrolls far enough in short content, and after its first move, a change of speed, growth or an edit.
+- That a drag waits for a pointer that's beyond an end, at any speeds, and then goes at the speed that's asked for.
+- That an ordinary drag keeps its spot on the thumb there through any number of changes, or the nearest spot if the thumb has shrunk.
+- That dragging back to the grab restores the exact offset after several moves, or with the pointer off to the side, or in an ordinary drag after growth that's too small to move the thumb.
+- That an ordinary drag scrolls far enough while the pointer hasn't passed the thumb, after its first move, a change of speed, growth or an edit. In short content, that its small moves add up, so that they too end a wait.
 - That a stroke of many moves in one direction is no longer with precision than without. It may lead by one position, if earlier precise moves had begun that one.
 - Which of several equally urgent markers is shown, and the order of those at one position.
 - Which cluster a long marker joins, if it would overlap two.

@@ -1,4 +1,5 @@
 # Reviews
+The four bugs in the first two reviews have since been fixed, as have the wobble and the bar that moves. README.md and NOTES.md say what holds today.
 
 ## 2027-01-08, at 37fb63a
 Two bugs, both in drags that have gone beyond an end. Neither loses data or panics.
