@@ -220,7 +220,7 @@ fn Drag.scroll(
 }
 
 // Whether a move to `pixel` wouldn't yet get past the pixel that stands for `offset`, as when the
-// pointer returns from beyond an end.
+// pointer takes back pixels that scrolled nothing.
 fn Drag.is_behind_thumb(self, scale: Scale, offset: Position, pixel: Coordinate) -> Bool {
   require offset <= scale.max_offset() and @anchor_offset <= scale.max_offset()
 
@@ -299,11 +299,14 @@ fn Drag.is_returning_to_grab(self, scale: Scale, pixel: Coordinate) -> Bool {
 //
 // The new anchor is the pixel that stood for the old offset, and not the pointer's. That keeps any
 // movement that hasn't scrolled yet, so a slow drag doesn't stall in content that grows every
-// frame.
+// frame. A bar that has only moved leaves the anchor alone, unless the thumb is waiting.
 pub fn Drag.carry_over(edit self, before: Thumb, after: Thumb) {
   require @anchor_offset <= before.scale.max_offset()
 
   claim @anchor_offset <= after.scale.max_offset() and @pixel == old @pixel
+  claim if after.scale != before.scale or after.offset != before.offset {
+    @anchor_offset == after.offset
+  }
 
   @notice_end(before)
   if edit @wait is some(wait) and wait.was_ordinary {

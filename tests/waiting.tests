@@ -281,7 +281,7 @@ test "whatever else changes too, nothing scrolls back while the pointer stays be
   }
 }
 
-test "a drag that's been ordinary out there keeps its spot after growth, whichever speed came first" {
+test "a drag that's been ordinary out there keeps its spot after growth, whatever its speed now" {
   var bar = bar_of(billion, offset: billion)
   bar.press(on_track(590))
   (out, further) = each((precisely(700), on_track(701)), (on_track(700), precisely(701)))
