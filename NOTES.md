@@ -2,6 +2,7 @@
 
 ## Open questions
 - Is the pointer still "beyond an end" once a precision drag has scrolled on into new content? The ticket doesn't say. I took it that it is while it's off the end of the bar, so the thumb waits for it. The price is that a reader who turns back out there has to bring the pointer back before anything scrolls.
+- Is rule 12 only about what `marker_length` may change? I took it so. Read to the letter, it would forbid any fix to a drag.
 
 ## Rules that must always hold
 1. The thumb touches an end of the track when the content is at that end, and only then.
