@@ -54,7 +54,7 @@ The bounds are split lengthwise into the track and a lane for markers, so the th
 | `apply_edits(changes)` | Insert and remove positions anywhere. See [Edits](#edits). |
 | `add_markers(batch)`, `retain_markers(keep)` | Add and remove markers. A higher priority is more urgent. |
 
-To follow a growing log, see whether `offset == max_offset()` before `set_content`, and if it was, `scroll_to(max_offset())` after.
+A view at the end doesn't follow growth. To follow a growing log, see whether `offset == max_offset()` before `set_content`, and if it was, `scroll_to(max_offset())` after.
 
 `Scrollbar(…)` and `set_bounds` fail with `BadBounds` if the bounds are under 4 pixels long, no thicker than the lane, or have a size or a pixel beyond 32 bits. Hide the bar then. Other ranges are checked at run time, so a negative length, span, marker position or number in an `Edit` panics, as does a pointer beyond 32 bits.
 
@@ -128,7 +128,7 @@ Each batch visits every marker. With a million, test/large.stet measured about 5
 ## Limits
 - **Rounding can add up if a size changes at every event.** Each change rounds a drag to a whole pixel and position, so in short content the thumb can drift from the pointer, and a trembling hand can scroll. In 1,000 lines, with a visible span that flickers between 50 and 51, a drag to the last of 600 pixels stops at offset 914 of 949.
 - **After growth, a trembling hand beyond an end creeps toward the new end.** Each move outward scrolls, and the thumb waits during each move back. After a billion lines have doubled, 100 wobbles of a pixel on a bar of 600 scroll 347 million.
-- **A marker beyond the content can be shown in place of a real one.** It's drawn on the last pixel, where it may be the most urgent in its cluster. So if you cut the content short with `set_content`, remove those markers with `retain_markers(marker => marker.position < length)`.
+- **A marker beyond the content can be shown in place of a real one.** It's kept, and drawn on the last pixel until the content reaches it, and there it may be the most urgent in its cluster. So if you cut the content short with `set_content`, remove those markers with `retain_markers(marker => marker.position < length)`.
 
 ## What's proved
 These hold on either axis, wherever the bar is, and for any options.
