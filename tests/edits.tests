@@ -1,4 +1,4 @@
-import scrollbar { Marker, Position }
+import scrollbar { BadEdits, Marker, Position }
 import ./helpers { bar_of, billion, change, markers_of }
 
 const most = Int.max_value()
@@ -52,6 +52,12 @@ test "the reason for a refusal doesn't depend on which fault comes first in the 
   expect bar.apply_edits([huge, early, beyond]) fails :beyond_content
   expect bar.apply_edits([huge, early]) fails :out_of_order
   expect bar.apply_edits([huge, huge, huge]) fails :too_large
+}
+
+test "a refusal says what's wrong with the batch" {
+  expect "{BadEdits.beyond_content}" == "an edit reaches beyond the content"
+  expect "{BadEdits.out_of_order}" == "an edit starts before the end of the one before it"
+  expect "{BadEdits.too_large}" == "the edits would take the length or a marker beyond 2^63 - 1"
 }
 
 test "only the final length has to fit" {

@@ -43,6 +43,17 @@ test "a marker beyond the content waits on the last pixel" {
   expect drawn(bar) == ["300: 1 of [1]", "599: 2 of [2]"]
 }
 
+test "a marker beyond the content is shown in place of a real one, until it's removed" {
+  var bar = bar_of(billion)
+  bar.add_markers([marker(1, 900_000_000, priority: 9), marker(2, 999, priority: 1)])
+  bar.set_content(1000, 50)
+  expect drawn(bar) == ["599: 1 of [2, 1]"]
+  bar.press(Pointer { x: 12, y: 599, time: 0s })
+  expect bar.offset == 950
+  bar.retain_markers(kept => kept.position < 1000)
+  expect drawn(bar) == ["599: 2 of [2]"]
+}
+
 test "removing the shown marker reveals the next most urgent" {
   var bar = bar_of(billion)
   bar.add_markers([marker(1, 1, priority: 1), marker(2, 2, priority: 3), marker(3, 3, priority: 2)])

@@ -1,5 +1,5 @@
-import scrollbar { Options, Scrollbar }
-import ./helpers { bar_of, billion, bounds, on_track }
+import scrollbar { Options, Pointer, Scrollbar }
+import ./helpers { bar_of, billion, bounds, change, on_track }
 
 test "a press turns one page, and repeats after a delay" {
   (y, page) = each((500, 50), (100, -50))
@@ -59,4 +59,30 @@ test "one tick catches up on trillions of pages" {
   bar.press(on_track(300))
   bar.tick(Duration.from_seconds(Int.max_value()))
   expect bar.thumb().y == 277
+}
+
+test "paging goes on with the pointer far aside, and through an edit" {
+  var bar = bar_of(billion)
+  bar.press(on_track(300))
+  expect bar.offset == 50
+  bar.move(Pointer { x: 900, y: 300, time: 100ms })
+  bar.apply_edits([change(0, 0, 1000)])
+  bar.tick(500ms)
+  expect bar.offset == 1200
+}
+
+test "a release turns the pages that were due, and a cancel or a second press drops them" {
+  var bar = bar_of(billion)
+  bar.press(on_track(300))
+  var released = copy bar, canceled = copy bar, pressed_again = copy bar
+
+  released.release(on_track(300, 1s))
+  expect released.offset == 700
+
+  canceled.cancel()
+  canceled.tick(1s)
+  expect canceled.offset == 50
+
+  pressed_again.press(on_track(300, 1s))
+  expect pressed_again.offset == 100 and pressed_again.next_tick() == 1400ms
 }

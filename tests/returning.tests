@@ -100,3 +100,12 @@ fn expect_place_kept(start: Scrollbar, first_length: Int, steps: [(Int, Int)]) {
     expect back.offset == start.offset
   }
 }
+
+test "a wobble keeps my place if bounds are refused during it" {
+  var bar = bar_of(billion, offset: 500_800_000)
+  bar.press(on_track(300))
+  bar.move(on_track(301))
+  expect bar.set_bounds(Rect { ..bounds, height: 3 }) fails :too_short
+  bar.move(on_track(300))
+  expect bar.offset == 500_800_000
+}

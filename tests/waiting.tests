@@ -1,6 +1,6 @@
 // The thumb's wait for a pointer that has gone beyond an end.
 
-import scrollbar { Pointer, Rect, Scrollbar }
+import scrollbar { Options, Pointer, Rect, Scrollbar }
 import ./helpers { bar_of, billion, bounds, change, on_track, precisely }
 
 test "after history loads in a short chat, the thumb goes with the pointer to the end" {
@@ -309,4 +309,44 @@ test "a precision drag doesn't wait for a spot that the thumb has shrunk away fr
   bar.set_content(576_000_050, 50)
   bar.move(precisely(24))
   expect bar.offset == 100_000
+}
+
+test "a pointer that's off the bar is still beyond the end once it has scrolled on precisely" {
+  var bar = bar_of(576_000_050, offset: 576_000_000)
+  bar.press(on_track(590))
+  bar.move(precisely(700))
+  bar.set_content(1_152_000_050, 50)
+  for y in [710, 709, 590] {
+    bar.move(precisely(y))
+    expect bar.offset == 578_000_000
+  }
+
+  bar.move(precisely(589))
+  expect bar.offset == 577_800_000
+}
+
+test "after growth, a trembling hand beyond an end creeps toward the new end" {
+  var bar = bar_of(billion)
+  bar.press(on_track(10))
+  bar.move(on_track(590))
+  bar.set_content(2 * billion, 50)
+  for _ in 0..100 {
+    bar.move(on_track(591))
+    bar.move(on_track(590))
+  }
+
+  expect bar.offset == 1_347_222_189 and bar.thumb().y == 388
+}
+
+test "on a horizontal bar that doesn't start at 0, the thumb waits for the pointer's spot" {
+  wide = Rect { x: 100, y: 20, width: 600, height: 16 }
+  var bar = Scrollbar(wide, 100, 50, Options { axis: :horizontal })
+  bar.press(Pointer { x: 110, y: 25, time: 0s })
+  bar.move(Pointer { x: 500, y: 25, time: 0s })
+  bar.set_content(1000, 50)
+  expect bar.thumb().x == 130 and bar.thumb().width == 30
+  for (x, offset) in [(280, 50), (140, 50), (139, 48), (110, 0)] {
+    bar.move(Pointer { x, y: 25, time: 0s })
+    expect bar.offset == offset
+  }
 }
