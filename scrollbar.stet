@@ -7,7 +7,9 @@ pub module
 
 must only panic explicitly
 
-import ./src/drag { Drag, Precision, is_no_jump, is_slow_enough, keeps_up }
+import ./src/drag { Drag }
+import ./src/drag/rules { is_no_jump, is_slow_enough, keeps_up }
+import ./src/drag/speed { Precision }
 import ./src/edits { Batch, are_in_order, are_within, growth, is_removed, moved }
 import ./src/layout { Layout }
 import ./src/markers {

@@ -4,18 +4,14 @@
 // drawn. So rounding only adds up when the anchor has to move, and its pixel stands for exactly the
 // offset that was grabbed, out of the millions that may share it.
 
+import ./drag/rules { is_no_jump, is_slow_enough, keeps_up, pixels_to_cross, precise_scroll }
+import ./drag/speed {
+  Distance, Precision, dragged, dragged_precisely, hurried, is_same_speed, nudged, stretched_travel,
+}
 import ./layout { Coordinate }
 import ./scale { Position, Scale, most_pixels, thumb_keeps_gap }
 import ./thumb { Thumb }
 import ./wait { Wait }
-
-// How many times the drag is slowed by `slowdown`. An ordinary drag's is 0.
-pub type Precision = Int where it >= 0
-
-const slowdown = 10
-
-// The pixels from one coordinate to another.
-type Distance = Int where -2 * most_pixels - 1 <= it <= 2 * most_pixels + 1
 
 // Pixels are screen coordinates here, so that moving the scrollbar doesn't count as a drag.
 pub type Drag {
@@ -389,95 +385,6 @@ fn Drag.offset_under_pointer(self, scale: Scale) -> Position {
   dragged_precisely(scale, @anchor_offset, distance, @precision)
 }
 
-fn dragged(scale: Scale, offset: Position, distance: Distance) -> Position {
-  require offset <= scale.max_offset()
-
-  claim if distance > 0 { result >= offset }
-  claim if distance < 0 { result <= offset }
-
-  scale.offset_at(scale.thumb_start(offset) + distance)
-}
-
-// Drags by at least one position, or else small moves would get nowhere in short content.
-fn nudged(scale: Scale, offset: Position, distance: Distance) -> Position {
-  require offset <= scale.max_offset()
-
-  claim is_no_jump(scale, distance, offset, result)
-  claim keeps_up(scale, distance, 0, offset, result)
-
-  proof ordinary_keeps_up(scale, offset, 0, distance, offset)
-  moved = dragged(scale, offset, distance)
-  if moved != offset { moved } else { scale.nearest_offset(i128(offset) + distance.sign()) }
-}
-
-// Drags as near to `wanted` as it can without a jump. This rounds up, since a thumb that fell any
-// further behind might not get back to the grab with the pointer.
-fn hurried(scale: Scale, offset: Position, distance: Distance, wanted: Position) -> Position {
-  require max(offset, wanted) <= scale.max_offset()
-
-  claim is_no_jump(scale, distance, offset, result)
-  claim if (wanted - offset) * distance.sign() > 0 {
-    (result - offset) * distance.sign() >= 0
-      and (result == wanted or keeps_up(scale, distance, 0, offset, result))
-  }
-
-  if scale.max_offset() < scale.travel() {
-    most = (i128(distance.abs()) * scale.max_offset()).div_round(scale.travel(), :up) else never
-    return Int(i128(wanted).clamp(offset - most, offset + most))
-  }
-
-  pixels = scale.thumb_start(wanted) - scale.thumb_start(offset)
-  if pixels.abs() <= distance.abs() { wanted } else { dragged(scale, offset, distance) }
-}
-
-fn dragged_precisely(
-  scale: Scale,
-  offset: Position,
-  distance: Distance,
-  precision: Precision,
-) -> Position {
-  require offset <= scale.max_offset() and scale.max_offset() > 0
-
-  claim result <= scale.max_offset()
-  claim precision == 0
-    or result == (offset + precise_scroll(scale, precision, distance)).clamp(0, scale.max_offset())
-  claim if distance > 0 { offset <= result <= dragged(scale, offset, distance) }
-  claim if distance < 0 { dragged(scale, offset, distance) <= result <= offset }
-
-  pixels = stretched_travel(scale, precision)
-  positions = i128(distance.abs()) * scale.max_offset() / pixels
-  proof drag_covers(scale, offset, distance, positions)
-  scale.nearest_offset(if distance > 0 { offset + positions } else { offset - positions })
-}
-
-// All the steps from the slowest outward have one speed.
-fn is_same_speed(scale: Scale, one: Precision, other: Precision) -> Bool {
-  if one == 0 or other == 0 or scale.max_offset() == 0 { return one == other }
-  stretched_travel(scale, one) == stretched_travel(scale, other)
-}
-
-// How many pixels a precision drag takes to cross the content. After the first slowdown, it stops
-// slowing at one position a pixel, where every offset can be reached.
-fn stretched_travel(scale: Scale, precision: Precision) -> Int {
-  require scale.max_offset() > 0
-
-  claim result >= slowdown * scale.travel() > 0
-  claim precision == 0 or result == pixels_to_cross(scale, precision)
-
-  var pixels = slowdown * scale.travel()
-  longest = max(pixels, scale.max_offset())
-  for done in 1..precision {
-    // No step so far has got to the slowest speed.
-    invariant pixels == scale.travel() * Int(10).power(done) and pixels <= longest
-
-    proof power_grows_with_exponent(10, done + 1, precision)
-    if pixels > longest / slowdown { return longest }
-    pixels *= slowdown
-  }
-
-  pixels
-}
-
 // The nearest pixel to `pixel` from `one` to `other`, which may be in either order.
 fn between(pixel: Coordinate, one: Coordinate, other: Coordinate) -> Coordinate {
   pixel.clamp(min(one, other), max(one, other))
@@ -503,53 +410,6 @@ spec fn Drag.slack(self, scale: Scale, offset: Position, is_forward: Bool) -> In
 // A move to `pixel` kept up between two offsets, once its slack was taken in.
 spec fn Drag.kept_up(self, scale: Scale, from: Position, pixel: Coordinate, to: Position) -> Bool {
   keeps_up(scale, pixel - @pixel, @slack(scale, from, pixel > @pixel), from, to)
-}
-
-// Between two offsets, the thumb went with the pointer for all of a distance but the pixels that it
-// waited, or else got to an end. Where a position is longer than a pixel, it may fall short by less
-// than a position.
-pub spec fn keeps_up(
-  scale: Scale,
-  distance: Int,
-  waited: Int,
-  from: Position,
-  to: Position,
-) -> Bool {
-  if max(from, to) > scale.max_offset() { return false }
-  pixels = distance.abs() - waited
-  if pixels <= 0 or to == if distance > 0 { scale.max_offset() } else { 0 } { return true }
-  (low, high) = if distance > 0 { (from, to) } else { (to, from) }
-  if scale.max_offset() < scale.travel() {
-    return (high - low + 1) * scale.travel() > pixels * scale.max_offset()
-  }
-
-  scale.thumb_start(high) - scale.thumb_start(low) >= pixels
-}
-
-// Between two offsets, the thumb went no further than this many pixels. Where a position is longer
-// than a pixel, that's rounded up to a whole position.
-pub spec fn is_no_jump(scale: Scale, pixels: Int, from: Position, to: Position) -> Bool {
-  if max(from, to) > scale.max_offset() { return false }
-  if scale.max_offset() < scale.travel() { return is_slow_enough(scale, 0, pixels, to - from) }
-  (scale.thumb_start(to) - scale.thumb_start(from)).abs() <= pixels.abs()
-}
-
-// A drag that went this many pixels scrolled no faster than its speed. The last position may be one
-// that earlier moves had begun.
-pub spec fn is_slow_enough(scale: Scale, precision: Int, pixels: Int, positions: Int) -> Bool {
-  positions == 0
-    or (positions.abs() - 1) * pixels_to_cross(scale, precision) < pixels.abs() * scale.max_offset()
-}
-
-// Each step of precision is ten times slower, but those after the first stop at a position a pixel.
-spec fn pixels_to_cross(scale: Scale, precision: Int) -> Int {
-  min(scale.travel() * Int(10).power(precision), max(10 * scale.travel(), scale.max_offset()))
-}
-
-// How far a precision drag scrolls from its anchor, if no end is in the way.
-spec fn precise_scroll(scale: Scale, precision: Int, distance: Int) -> Int {
-  if scale.max_offset() == 0 { return 0 }
-  distance * scale.max_offset() / pixels_to_cross(scale, precision)
 }
 
 // Between two distances from the anchor, a precision drag scrolls no faster than its speed.
@@ -624,7 +484,7 @@ proof fn ordinary_is_no_jump(
 
 // Between two distances from its anchor, an ordinary drag keeps up from the pixel that stands for
 // an offset, and from the first distance if the pointer had got as far as that offset there.
-proof fn ordinary_keeps_up(
+pub proof fn ordinary_keeps_up(
   scale: Scale,
   anchor: Position,
   from: Distance,
@@ -807,7 +667,7 @@ proof fn less_is_slow_enough(
 
 // The thumb is drawn up to half a pixel from its exact place, so an ordinary drag covers at least
 // half of what its distance stands for, unless it gets to an end.
-proof fn drag_covers(scale: Scale, offset: Position, distance: Distance, positions: Int) {
+pub proof fn drag_covers(scale: Scale, offset: Position, distance: Distance, positions: Int) {
   require offset <= scale.max_offset() and scale.max_offset() > 0
   require 0 <= positions and 2 * positions * scale.travel() <= distance.abs() * scale.max_offset()
 
