@@ -1,7 +1,7 @@
 // The arithmetic of a drag's speeds, which turns pixels into positions. Nothing here has any state.
 
 import ../scale { Position, Scale, most_pixels }
-import ../drag { drag_covers, ordinary_keeps_up }
+import ./lemmas
 import ./rules { is_no_jump, keeps_up, pixels_to_cross, precise_scroll }
 
 // How many times the drag is slowed by `slowdown`. An ordinary drag's is 0.
@@ -28,7 +28,7 @@ pub fn nudged(scale: Scale, offset: Position, distance: Distance) -> Position {
   claim is_no_jump(scale, distance, offset, result)
   claim keeps_up(scale, distance, 0, offset, result)
 
-  proof ordinary_keeps_up(scale, offset, 0, distance, offset)
+  proof lemmas.ordinary_keeps_up(scale, offset, 0, distance, offset)
   moved = dragged(scale, offset, distance)
   if moved != offset { moved } else { scale.nearest_offset(i128(offset) + distance.sign()) }
 }
@@ -69,7 +69,7 @@ pub fn dragged_precisely(
 
   pixels = stretched_travel(scale, precision)
   positions = i128(distance.abs()) * scale.max_offset() / pixels
-  proof drag_covers(scale, offset, distance, positions)
+  proof lemmas.drag_covers(scale, offset, distance, positions)
   scale.nearest_offset(if distance > 0 { offset + positions } else { offset - positions })
 }
 
