@@ -340,13 +340,15 @@ pub fn Scrollbar.hit(self, x: Coordinate, y: Coordinate) -> Hit {
   }
 
   lane = @layout.lane_at(x, y) else return :nothing
-  pixel = @layout.track_pixel(@layout.coordinate(x, y))
-  start = @scale.thumb_start(@offset)
+  coordinate = @layout.coordinate(x, y)
   match lane {
-    :track if pixel < start => :before_thumb
-    :track if pixel < start + @scale.thumb_length() => :thumb
-    :track => :after_thumb
+    :track => match @placed_thumb().side_of(coordinate) {
+      :before => :before_thumb
+      :on => :thumb
+      :after => :after_thumb
+    }
     :markers => {
+      pixel = @layout.track_pixel(coordinate)
       near = @markers.cluster_near(pixel, @options.marker_reach, @scale, @layout)
       :cluster(near else return :nothing)
     }
@@ -386,7 +388,7 @@ pub fn Scrollbar.press(edit self, pointer: Pointer) {
 }
 
 fn Scrollbar.start_paging(edit self, direction: Direction, pointer: Coordinate, now: Duration) {
-  @offset = page_toward(@scale, @offset, direction, @layout.track_pixel(pointer), most: 1)
+  @offset = page_toward(@placed_thumb(), direction, pointer, most: 1)
   @gesture = :paging(Paging { direction, pointer, next_repeat: now + @options.repeat_delay })
 }
 
@@ -409,8 +411,8 @@ pub fn Scrollbar.tick(edit self, now: Duration) {
 
   if edit @gesture is :paging(held) {
     repeats = held.take_repeats(now, @options.repeat_interval)
-    pixel = @layout.track_pixel(held.pointer)
-    @offset = page_toward(@scale, @offset, held.direction, pixel, repeats)
+    (direction, pointer) = (held.direction, held.pointer)
+    @offset = page_toward(@placed_thumb(), direction, pointer, repeats)
   }
 }
 

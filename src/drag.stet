@@ -65,7 +65,7 @@ pub fn Drag.move(edit self, thumb: Thumb, pixel: Coordinate, precision: Precisio
   proof lemmas.covers_whole_move(thumb, offset, precision, left, slack, distance, most_waited)
 
   if edit @wait is some(wait) and precision == 0 { wait.was_ordinary = true }
-  if offset != thumb.offset and @has_caught_up(Thumb { ..thumb, offset }) { @wait = none }
+  if offset != thumb.offset and @has_caught_up(thumb.scrolled_to(offset)) { @wait = none }
   offset
 }
 
@@ -400,7 +400,7 @@ fn between(pixel: Coordinate, one: Coordinate, other: Coordinate) -> Coordinate 
 // The thumb was grabbed at `grab`, and has only been dragged since, at one speed.
 pub spec fn Drag.has_only_left(self, grab: Coordinate, thumb: Thumb) -> Bool {
   if @anchor_offset > thumb.scale.max_offset() { return false }
-  grabbed = Thumb { ..thumb, offset: @anchor_offset }
+  grabbed = thumb.scrolled_to(@anchor_offset)
   self == Drag { ..Drag(grab, @anchor_offset), pixel: @pixel, precision: @precision }
     and grabbed.first_pixel() <= grab <= grabbed.last_pixel()
     and thumb.offset == @offset_under_pointer(thumb.scale)
