@@ -75,7 +75,7 @@ pub type Scrollbar {
   pub readonly offset: Position = 0,
 }
   claim @offset <= @scale.max_offset()
-  claim if @gesture is :dragging(held) { held.anchor_offset <= @scale.max_offset() }
+  claim if @gesture is :dragging(held) { held.anchor.offset <= @scale.max_offset() }
   claim @scale.track == @layout.length and @scale.min_thumb == @options.min_thumb
   claim @scale.wanted_marker_length == @options.marker_length
   claim @layout.axis == @options.axis and @layout.marker_thickness == @options.marker_lane
@@ -601,7 +601,7 @@ internal spec fn Scrollbar.has_only_left(
 ) -> Bool {
   pixel = @layout.coordinate(grab.x, grab.y)
   @gesture is :dragging(held)
-    and held.anchor_offset == offset
+    and held.anchor.offset == offset
     and held.has_only_left(pixel, @placed_thumb())
     and (held.pixel == pixel or held.precision == @precision_at(to))
 }

@@ -14,13 +14,14 @@ import ./scale { Position, Scale, most_pixels }
 import ./thumb { Thumb }
 import ./wait { Wait }
 
+// A pixel, and the offset that a pointer on that pixel stands for.
+pub data Anchor { pixel: Coordinate, offset: Position }
+
 // Pixels are screen coordinates here, so that moving the scrollbar doesn't count as a drag.
 pub type Drag {
-  anchor_pixel: Coordinate,
-  pub readonly anchor_offset: Position,
+  pub readonly anchor: Anchor,
   // The anchor as it was before any changes of size, for a pointer that comes back to it.
-  grab_pixel: Coordinate,
-  grab_offset: Position,
+  grab: Anchor,
   // Where the pointer was last seen.
   pub readonly pixel: Coordinate,
   pub readonly precision: Precision = 0,
@@ -28,7 +29,8 @@ pub type Drag {
 }
 
 pub fn Drag.new(pixel: Coordinate, offset: Position) -> Drag {
-  Drag { anchor_pixel: pixel, anchor_offset: offset, grab_pixel: pixel, grab_offset: offset, pixel }
+  grab = Anchor { pixel, offset }
+  Drag { anchor: grab, grab, pixel }
 }
 
 // Moves the pointer, and returns the new offset.
@@ -37,9 +39,9 @@ pub fn Drag.move(edit self, thumb: Thumb, pixel: Coordinate, precision: Precisio
   spec distance = pixel - old @pixel
   spec most_waited = (thumb.longest_wait(old @pixel, distance > 0) - old @pixel).abs()
 
-  require @anchor_offset <= thumb.scale.max_offset()
+  require @anchor.offset <= thumb.scale.max_offset()
 
-  claim result <= scale.max_offset() and @anchor_offset <= scale.max_offset() and @pixel == pixel
+  claim result <= scale.max_offset() and @anchor.offset <= scale.max_offset() and @pixel == pixel
   claim (distance > 0 or result <= thumb.offset) and (distance < 0 or result >= thumb.offset)
   claim is_no_jump(scale, distance, thumb.offset, result)
   claim precision == 0 or is_slow_enough(scale, precision, distance, result - thumb.offset)
@@ -52,7 +54,7 @@ pub fn Drag.move(edit self, thumb: Thumb, pixel: Coordinate, precision: Precisio
 
   // And a move straight back undoes it.
   claim if (old self).has_only_left(pixel, thumb) and precision == old @precision {
-    result == old @anchor_offset
+    result == old @anchor.offset
   }
 
   if pixel == @pixel { return thumb.offset }
@@ -71,12 +73,12 @@ pub fn Drag.move(edit self, thumb: Thumb, pixel: Coordinate, precision: Precisio
 
 // Starts a wait, if the pointer has got to an end.
 fn Drag.notice_end(edit self, thumb: Thumb) {
-  require @anchor_offset <= thumb.scale.max_offset()
+  require @anchor.offset <= thumb.scale.max_offset()
 
   if @wait is not none or not @has_reached_an_end(thumb.scale) { return }
   pixel = @pixel_for(thumb)
   @wait = Wait {
-    is_forward: @pixel > @anchor_pixel,
+    is_forward: @pixel > @anchor.pixel,
     pixel,
     spot: pixel - thumb.first_pixel(),
     was_ordinary: @precision == 0,
@@ -86,9 +88,9 @@ fn Drag.notice_end(edit self, thumb: Thumb) {
 // Takes the pointer through as much of a move as the thumb waits for, which is the same at any
 // speed.
 fn Drag.approach_thumb(edit self, thumb: Thumb, pixel: Coordinate) {
-  require @anchor_offset <= thumb.scale.max_offset()
+  require @anchor.offset <= thumb.scale.max_offset()
 
-  claim @anchor_offset <= thumb.scale.max_offset()
+  claim @anchor.offset <= thumb.scale.max_offset()
   claim min(old @pixel, pixel) <= @pixel <= max(old @pixel, pixel)
   claim if old self == Drag(old @pixel, thumb.offset) { self == old self }
   claim if (old self).has_only_left(pixel, thumb) {
@@ -102,7 +104,7 @@ fn Drag.approach_thumb(edit self, thumb: Thumb, pixel: Coordinate) {
 
   // If a change has taken the pointer's spot past it, the wait ends where the pointer is.
   until = between(wait.until(thumb), @pixel, thumb.longest_wait(@pixel, not wait.is_forward))
-  if @pixel_for(thumb) != until { @set_anchor(until, thumb.offset) }
+  if @pixel_for(thumb) != until { @regrab(until, thumb.offset) }
   @pixel = between(pixel, @pixel, until)
   if @pixel == until { @wait = none }
 }
@@ -110,26 +112,26 @@ fn Drag.approach_thumb(edit self, thumb: Thumb, pixel: Coordinate) {
 // Pixels that scrolled nothing have to be taken back before an ordinary drag scrolls the other way.
 // This forgets those that would take the pointer past the thumb, unless they're only rounding.
 fn Drag.limit_slack(edit self, thumb: Thumb, is_forward: Bool) {
-  require @anchor_offset <= thumb.scale.max_offset()
+  require @anchor.offset <= thumb.scale.max_offset()
 
-  claim @anchor_offset <= thumb.scale.max_offset() and @pixel == old @pixel
+  claim @anchor.offset <= thumb.scale.max_offset() and @pixel == old @pixel
   claim @slack(thumb.scale, thumb.offset, is_forward)
     <= (thumb.longest_wait(@pixel, is_forward) - @pixel).abs()
   claim if old self == Drag(old @pixel, thumb.offset)
-      or (old self).has_only_left(old @anchor_pixel, thumb) {
+      or (old self).has_only_left(old @anchor.pixel, thumb) {
     self == old self
   }
 
   if @precision > 0 or @is_in_step(thumb.scale, thumb.offset) { return }
   limit = thumb.longest_wait(@pixel, is_forward)
-  until = @anchor_pixel + @distance_to(thumb.scale, thumb.offset)
+  until = @anchor.pixel + @distance_to(thumb.scale, thumb.offset)
   is_too_long = if is_forward { until > limit } else { until < limit }
-  if is_too_long { @set_anchor(limit, thumb.offset) }
+  if is_too_long { @regrab(limit, thumb.offset) }
 }
 
 // Whether a drag that has scrolled on into new content has left the thumb nothing to wait for.
 fn Drag.has_caught_up(self, thumb: Thumb) -> Bool {
-  require @anchor_offset <= thumb.scale.max_offset()
+  require @anchor.offset <= thumb.scale.max_offset()
 
   wait = @wait else return false
 
@@ -146,7 +148,7 @@ fn Drag.has_caught_up(self, thumb: Thumb) -> Bool {
 
 // Whether the pointer stands for `offset`, and is short of the ends.
 fn Drag.is_in_step(self, scale: Scale, offset: Position) -> Bool {
-  require @anchor_offset <= scale.max_offset()
+  require @anchor.offset <= scale.max_offset()
 
   @offset_under_pointer(scale) == offset and not @has_reached_an_end(scale)
 }
@@ -159,9 +161,9 @@ fn Drag.scroll(
   pixel: Coordinate,
   precision: Precision,
 ) -> Position {
-  require offset <= scale.max_offset() and @anchor_offset <= scale.max_offset()
+  require offset <= scale.max_offset() and @anchor.offset <= scale.max_offset()
 
-  claim result <= scale.max_offset() and @anchor_offset <= scale.max_offset()
+  claim result <= scale.max_offset() and @anchor.offset <= scale.max_offset()
   claim is_no_jump(scale, pixel - old @pixel, offset, result)
   claim precision == 0 or is_slow_enough(scale, precision, pixel - old @pixel, result - offset)
   claim @pixel == pixel
@@ -176,9 +178,9 @@ fn Drag.scroll(
   }
 
   // And a move straight back undoes it.
-  claim if old self == Drag { ..Drag(pixel, old @anchor_offset), pixel: old @pixel, precision }
+  claim if old self == Drag { ..Drag(pixel, old @anchor.offset), pixel: old @pixel, precision }
       and offset == (old self).offset_under_pointer(scale) {
-    result == old @anchor_offset
+    result == old @anchor.offset
   }
 
   if pixel == @pixel { return offset }
@@ -219,18 +221,18 @@ fn Drag.scroll(
 // Whether a move to `pixel` wouldn't yet get past the pixel that stands for `offset`, as when the
 // pointer takes back pixels that scrolled nothing.
 fn Drag.is_behind_thumb(self, scale: Scale, offset: Position, pixel: Coordinate) -> Bool {
-  require offset <= scale.max_offset() and @anchor_offset <= scale.max_offset()
+  require offset <= scale.max_offset() and @anchor.offset <= scale.max_offset()
 
-  (to_pointer, to_thumb) = (pixel - @anchor_pixel, @distance_to(scale, offset))
+  (to_pointer, to_thumb) = (pixel - @anchor.pixel, @distance_to(scale, offset))
   if pixel > @pixel { to_pointer <= to_thumb } else { to_pointer >= to_thumb }
 }
 
 // Moves the pointer at the drag's own speed, and returns the new offset.
 fn Drag.follow(edit self, scale: Scale, offset: Position, pixel: Coordinate) -> Position {
-  require offset <= scale.max_offset() and @anchor_offset <= scale.max_offset()
+  require offset <= scale.max_offset() and @anchor.offset <= scale.max_offset()
   require pixel != @pixel
 
-  claim result <= scale.max_offset() and @anchor_offset <= scale.max_offset()
+  claim result <= scale.max_offset() and @anchor.offset <= scale.max_offset()
   claim is_no_jump(scale, pixel - old @pixel, offset, result)
   claim @precision == 0 or is_slow_enough(scale, @precision, pixel - old @pixel, result - offset)
   claim @pixel == pixel
@@ -239,13 +241,13 @@ fn Drag.follow(edit self, scale: Scale, offset: Position, pixel: Coordinate) -> 
 
   distance = pixel - @pixel
   is_returning = @is_returning_to_grab(scale, pixel)
-  if is_returning and pixel == @grab_pixel { @set_anchor(@grab_pixel, @grab_offset) }
+  if is_returning and pixel == @grab.pixel { @anchor = @grab }
 
   proof lemmas.ordinary_keeps_up(
     scale,
-    @anchor_offset,
-    @pixel - @anchor_pixel,
-    pixel - @anchor_pixel,
+    @anchor.offset,
+    @pixel - @anchor.pixel,
+    pixel - @anchor.pixel,
     offset,
   )
 
@@ -263,33 +265,33 @@ fn Drag.follow(edit self, scale: Scale, offset: Position, pixel: Coordinate) -> 
     return nudged(scale, offset, distance)
   }
 
-  if is_lagging { @set_anchor(@pixel, offset) }
+  if is_lagging { @regrab(@pixel, offset) }
 
-  spec from = @pixel - @anchor_pixel
+  spec from = @pixel - @anchor.pixel
   @pixel = pixel
 
   // One of those positions is kept, or else a slow drag would stall whenever growth finished one.
   if is_lagging and @offset_under_pointer(scale) == offset {
-    @set_anchor(pixel, offset + distance.sign())
+    @regrab(pixel, offset + distance.sign())
   }
 
   // After a change of scale, the pointer may be ahead of the thumb. The thumb waits for it to come
   // back, and doesn't run against it.
   wanted = @offset_under_pointer(scale)
-  proof lemmas.keeps_pace(scale, @precision, from, pixel - @anchor_pixel, wanted - offset)
-  proof lemmas.ordinary_is_no_jump(scale, @anchor_offset, from, pixel - @anchor_pixel, offset)
+  proof lemmas.keeps_pace(scale, @precision, from, pixel - @anchor.pixel, wanted - offset)
+  proof lemmas.ordinary_is_no_jump(scale, @anchor.offset, from, pixel - @anchor.pixel, offset)
   proof lemmas.precision_is_no_jump(scale, @precision, distance, offset, wanted)
   if distance > 0 { max(wanted, offset) } else { min(wanted, offset) }
 }
 
 // Whether an ordinary drag is heading for its grab, whose offset would still put the thumb there.
 fn Drag.is_returning_to_grab(self, scale: Scale, pixel: Coordinate) -> Bool {
-  require @anchor_offset <= scale.max_offset()
+  require @anchor.offset <= scale.max_offset()
 
   @precision == 0
-    and (@grab_pixel - @pixel).sign() == (pixel - @pixel).sign()
-    and @grab_offset <= scale.max_offset()
-    and @distance_to(scale, @grab_offset) == @grab_pixel - @anchor_pixel
+    and (@grab.pixel - @pixel).sign() == (pixel - @pixel).sign()
+    and @grab.offset <= scale.max_offset()
+    and @distance_to(scale, @grab.offset) == @grab.pixel - @anchor.pixel
 }
 
 // Moves the anchor to the new offset, after a change that the pointer didn't make.
@@ -298,11 +300,11 @@ fn Drag.is_returning_to_grab(self, scale: Scale, pixel: Coordinate) -> Bool {
 // movement that hasn't scrolled yet, so a slow drag doesn't stall in content that grows every
 // frame. A bar that has only moved leaves the anchor alone, unless the thumb is waiting.
 pub fn Drag.carry_over(edit self, before: Thumb, after: Thumb) {
-  require @anchor_offset <= before.scale.max_offset()
+  require @anchor.offset <= before.scale.max_offset()
 
-  claim @anchor_offset <= after.scale.max_offset() and @pixel == old @pixel
+  claim @anchor.offset <= after.scale.max_offset() and @pixel == old @pixel
   claim if after.scale != before.scale or after.offset != before.offset {
-    @anchor_offset == after.offset
+    @anchor.offset == after.offset
   }
 
   @notice_end(before)
@@ -310,45 +312,51 @@ pub fn Drag.carry_over(edit self, before: Thumb, after: Thumb) {
     // At an end, the pointer keeps its spot on the thumb instead. Each new line takes the thumb a
     // whole pixel off the end, and those would add up.
     wait.pixel = none
-    (@anchor_pixel, @anchor_offset) = (wait.until(after), after.offset)
+    @move_anchor(wait.until(after), before, after)
   } else if after.scale != before.scale or after.offset != before.offset {
-    (@anchor_pixel, @anchor_offset) = (@pixel_for(before), after.offset)
+    @move_anchor(@pixel_for(before), before, after)
   }
 
-  if after.offset != before.offset { @set_anchor(@anchor_pixel, after.offset) }
   if @wait is some(wait) and wait.until(after) == @pixel { @wait = none }
 }
 
 // Carries on as if the thumb had been grabbed at this pixel and offset.
-fn Drag.set_anchor(edit self, pixel: Coordinate, offset: Position) {
-  (@anchor_pixel, @anchor_offset) = (pixel, offset)
-  (@grab_pixel, @grab_offset) = (pixel, offset)
+fn Drag.regrab(edit self, pixel: Coordinate, offset: Position) {
+  @anchor = Anchor { pixel, offset }
+  @grab = @anchor
+}
+
+// Moves the anchor to a pixel after a change. If the view hasn't scrolled, that spares the grab, so
+// that growth doesn't cost the reader their place. Otherwise the grab's offset may be another line.
+fn Drag.move_anchor(edit self, pixel: Coordinate, before: Thumb, after: Thumb) {
+  @anchor = Anchor { pixel, offset: after.offset }
+  if after.offset != before.offset { @grab = @anchor }
 }
 
 // The pixel that stands for the thumb's offset.
 fn Drag.pixel_for(self, thumb: Thumb) -> Coordinate {
-  require @anchor_offset <= thumb.scale.max_offset()
+  require @anchor.offset <= thumb.scale.max_offset()
 
-  pixel = @anchor_pixel + @distance_to(thumb.scale, thumb.offset)
+  pixel = @anchor.pixel + @distance_to(thumb.scale, thumb.offset)
   Int(pixel.clamp(-most_pixels - 1, most_pixels))  // No pointer can go further.
 }
 
 // Whether the pointer has left the anchor, and gone as far as an end of the content or beyond it.
 fn Drag.has_reached_an_end(self, scale: Scale) -> Bool {
-  require @anchor_offset <= scale.max_offset()
+  require @anchor.offset <= scale.max_offset()
 
   claim if result {
-    @offset_under_pointer(scale) == if @pixel > @anchor_pixel { scale.max_offset() } else { 0 }
+    @offset_under_pointer(scale) == if @pixel > @anchor.pixel { scale.max_offset() } else { 0 }
   }
 
-  distance = @pixel - @anchor_pixel
+  distance = @pixel - @anchor.pixel
   spec end = if distance > 0 { scale.max_offset() } else { 0 }
   proof lemmas.gets_as_far(
     scale,
     @precision,
     distance,
     @distance_to(scale, end),
-    end - @anchor_offset,
+    end - @anchor.offset,
   )
   (distance < 0 and distance <= @distance_to(scale, 0))
     or (distance > 0 and distance >= @distance_to(scale, scale.max_offset()))
@@ -356,40 +364,40 @@ fn Drag.has_reached_an_end(self, scale: Scale) -> Bool {
 
 // How far from the anchor the pointer has to be to scroll to an offset.
 fn Drag.distance_to(self, scale: Scale, offset: Position) -> i128 {
-  require offset <= scale.max_offset() and @anchor_offset <= scale.max_offset()
+  require offset <= scale.max_offset() and @anchor.offset <= scale.max_offset()
 
   // At any speed, the pointer has at least as far to go to an end as the thumb has.
-  claim if offset == 0 { result <= -scale.thumb_start(@anchor_offset) }
+  claim if offset == 0 { result <= -scale.thumb_start(@anchor.offset) }
   claim if offset == scale.max_offset() {
-    result >= scale.travel() - scale.thumb_start(@anchor_offset)
+    result >= scale.travel() - scale.thumb_start(@anchor.offset)
   }
 
   claim @precision == 0
     or result.abs() * scale.max_offset()
-      >= (offset - @anchor_offset).abs() * pixels_to_cross(scale, @precision)
+      >= (offset - @anchor.offset).abs() * pixels_to_cross(scale, @precision)
 
-  if offset == @anchor_offset { return 0 }
+  if offset == @anchor.offset { return 0 }
   if @precision == 0 {
-    return scale.thumb_start(offset) - scale.thumb_start(@anchor_offset)
+    return scale.thumb_start(offset) - scale.thumb_start(@anchor.offset)
   }
 
   // Positions were rounded toward the anchor, so pixels are rounded away from it.
-  stretched = i128(offset - @anchor_offset) * stretched_travel(scale, @precision)
+  stretched = i128(offset - @anchor.offset) * stretched_travel(scale, @precision)
   stretched.div_round(scale.max_offset(), :up) else never
 }
 
 fn Drag.offset_under_pointer(self, scale: Scale) -> Position {
-  require @anchor_offset <= scale.max_offset()
+  require @anchor.offset <= scale.max_offset()
 
-  spec exact = @anchor_offset + precise_scroll(scale, @precision, @pixel - @anchor_pixel)
+  spec exact = @anchor.offset + precise_scroll(scale, @precision, @pixel - @anchor.pixel)
 
   claim result <= scale.max_offset()
   claim @precision == 0 or result == exact.clamp(0, scale.max_offset())
 
-  distance = @pixel - @anchor_pixel
-  if distance == 0 or scale.max_offset() == 0 { return @anchor_offset }
-  if @precision == 0 { return dragged(scale, @anchor_offset, distance) }
-  dragged_precisely(scale, @anchor_offset, distance, @precision)
+  distance = @pixel - @anchor.pixel
+  if distance == 0 or scale.max_offset() == 0 { return @anchor.offset }
+  if @precision == 0 { return dragged(scale, @anchor.offset, distance) }
+  dragged_precisely(scale, @anchor.offset, distance, @precision)
 }
 
 // The nearest pixel to `pixel` from `one` to `other`, which may be in either order.
@@ -399,18 +407,18 @@ fn between(pixel: Coordinate, one: Coordinate, other: Coordinate) -> Coordinate 
 
 // The thumb was grabbed at `grab`, and has only been dragged since, at one speed.
 pub spec fn Drag.has_only_left(self, grab: Coordinate, thumb: Thumb) -> Bool {
-  if @anchor_offset > thumb.scale.max_offset() { return false }
-  grabbed = thumb.scrolled_to(@anchor_offset)
-  self == Drag { ..Drag(grab, @anchor_offset), pixel: @pixel, precision: @precision }
+  if @anchor.offset > thumb.scale.max_offset() { return false }
+  grabbed = thumb.scrolled_to(@anchor.offset)
+  self == Drag { ..Drag(grab, @anchor.offset), pixel: @pixel, precision: @precision }
     and grabbed.first_pixel() <= grab <= grabbed.last_pixel()
     and thumb.offset == @offset_under_pointer(thumb.scale)
 }
 
 // How many pixels an ordinary drag has to go, forward or back, before it starts to scroll.
 spec fn Drag.slack(self, scale: Scale, offset: Position, is_forward: Bool) -> Int {
-  if max(offset, @anchor_offset) > scale.max_offset() { return 0 }
+  if max(offset, @anchor.offset) > scale.max_offset() { return 0 }
   if @precision > 0 or @is_in_step(scale, offset) { return 0 }
-  to_thumb = @anchor_pixel + @distance_to(scale, offset) - @pixel
+  to_thumb = @anchor.pixel + @distance_to(scale, offset) - @pixel
   max(if is_forward { to_thumb } else { -to_thumb }, 0)
 }
 
@@ -422,7 +430,7 @@ spec fn Drag.kept_up(self, scale: Scale, from: Position, pixel: Coordinate, to: 
 // A pointer that's only been dragged beyond an end gets back to that end before it gets to its grab
 // or passes the thumb.
 proof fn end_is_on_way_back(drag: Drag, grab: Coordinate, thumb: Thumb) {
-  require drag.anchor_offset <= thumb.scale.max_offset()
+  require drag.anchor.offset <= thumb.scale.max_offset()
 
   spec end = drag.pixel_for(thumb)
 
