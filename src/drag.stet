@@ -5,12 +5,12 @@
 // offset that was grabbed, out of the millions that may share it.
 
 import ./drag/lemmas
-import ./drag/rules { is_no_jump, is_slow_enough, keeps_up, pixels_to_cross, precise_scroll }
+import ./drag/rules { is_no_jump, is_slow_enough, keeps_up }
 import ./drag/speed {
-  Precision, dragged, dragged_precisely, hurried, is_same_speed, nudged, stretched_travel,
+  Precision, dragged, dragged_at_speed, hurried, is_same_speed, nudged, pixels_between,
 }
 import ./layout { Coordinate }
-import ./scale { Position, Scale, most_pixels }
+import ./scale { Position, most_pixels }
 import ./thumb { Thumb }
 import ./wait { Wait }
 
@@ -49,7 +49,7 @@ pub fn Drag.move(edit self, thumb: Thumb, pixel: Coordinate, precision: Precisio
 
   // The first move keeps the grab as its anchor, and takes on any speed at once.
   claim if old self == Drag(old @pixel, thumb.offset) and distance != 0 {
-    self == Drag { ..old self, pixel, precision } and result == @offset_under_pointer(scale)
+    self == Drag { ..old self, pixel, precision } and result == @offset_under_pointer(thumb)
   }
 
   // And a move straight back undoes it.
@@ -62,8 +62,8 @@ pub fn Drag.move(edit self, thumb: Thumb, pixel: Coordinate, precision: Precisio
   if pixel != @pixel { @limit_slack(thumb, is_forward: pixel > @pixel) }
 
   spec left = pixel - @pixel
-  spec slack = @slack(scale, thumb.offset, left > 0)
-  offset = @scroll(thumb.scale, thumb.offset, pixel, precision)
+  spec slack = @slack(thumb, left > 0)
+  offset = @scroll(thumb, pixel, precision)
   proof lemmas.covers_whole_move(thumb, offset, precision, left, slack, distance, most_waited)
 
   if edit @wait is some(wait) and precision == 0 { wait.was_ordinary = true }
@@ -75,7 +75,7 @@ pub fn Drag.move(edit self, thumb: Thumb, pixel: Coordinate, precision: Precisio
 fn Drag.notice_end(edit self, thumb: Thumb) {
   require @anchor.offset <= thumb.scale.max_offset()
 
-  if @wait is not none or not @has_reached_an_end(thumb.scale) { return }
+  if @wait is not none or not @has_reached_an_end(thumb) { return }
   pixel = @pixel_for(thumb)
   @wait = Wait {
     is_forward: @pixel > @anchor.pixel,
@@ -115,16 +115,15 @@ fn Drag.limit_slack(edit self, thumb: Thumb, is_forward: Bool) {
   require @anchor.offset <= thumb.scale.max_offset()
 
   claim @anchor.offset <= thumb.scale.max_offset() and @pixel == old @pixel
-  claim @slack(thumb.scale, thumb.offset, is_forward)
-    <= (thumb.longest_wait(@pixel, is_forward) - @pixel).abs()
+  claim @slack(thumb, is_forward) <= (thumb.longest_wait(@pixel, is_forward) - @pixel).abs()
   claim if old self == Drag(old @pixel, thumb.offset)
       or (old self).has_only_left(old @anchor.pixel, thumb) {
     self == old self
   }
 
-  if @precision > 0 or @is_in_step(thumb.scale, thumb.offset) { return }
+  if @precision > 0 or @is_in_step(thumb) { return }
   limit = thumb.longest_wait(@pixel, is_forward)
-  until = @anchor.pixel + @distance_to(thumb.scale, thumb.offset)
+  until = @anchor.pixel + @distance_to(thumb)
   is_too_long = if is_forward { until > limit } else { until < limit }
   if is_too_long { @regrab(limit, thumb.offset) }
 }
@@ -141,157 +140,171 @@ fn Drag.has_caught_up(self, thumb: Thumb) -> Bool {
       and 0 <= @pixel - thumb.track_start < thumb.scale.track
   }
 
-  @precision == 0
-    and @is_in_step(thumb.scale, thumb.offset)
-    and @pixel_for(thumb) == wait.until(thumb)
+  @precision == 0 and @is_in_step(thumb) and @pixel_for(thumb) == wait.until(thumb)
 }
 
-// Whether the pointer stands for `offset`, and is short of the ends.
-fn Drag.is_in_step(self, scale: Scale, offset: Position) -> Bool {
-  require @anchor.offset <= scale.max_offset()
+// Whether the pointer stands for the thumb's offset, and is short of the ends.
+fn Drag.is_in_step(self, thumb: Thumb) -> Bool {
+  require @anchor.offset <= thumb.scale.max_offset()
 
-  @offset_under_pointer(scale) == offset and not @has_reached_an_end(scale)
+  @offset_under_pointer(thumb) == thumb.offset and not @has_reached_an_end(thumb)
 }
 
 // Moves the pointer at a speed that may be new, and returns the new offset.
-fn Drag.scroll(
-  edit self,
-  scale: Scale,
-  offset: Position,
-  pixel: Coordinate,
-  precision: Precision,
-) -> Position {
-  require offset <= scale.max_offset() and @anchor.offset <= scale.max_offset()
+fn Drag.scroll(edit self, thumb: Thumb, pixel: Coordinate, precision: Precision) -> Position {
+  require @anchor.offset <= thumb.scale.max_offset()
 
-  claim result <= scale.max_offset() and @anchor.offset <= scale.max_offset()
-  claim is_no_jump(scale, pixel - old @pixel, offset, result)
-  claim precision == 0 or is_slow_enough(scale, precision, pixel - old @pixel, result - offset)
+  claim result <= thumb.scale.max_offset() and @anchor.offset <= thumb.scale.max_offset()
+  claim is_no_jump(thumb.scale, pixel - old @pixel, thumb.offset, result)
+  claim precision == 0
+    or is_slow_enough(thumb.scale, precision, pixel - old @pixel, result - thumb.offset)
   claim @pixel == pixel
-  claim (pixel > old @pixel or result <= offset) and (pixel < old @pixel or result >= offset)
-  claim precision > 0 or (old self).kept_up(scale, offset, pixel, result)
+  claim (pixel > old @pixel or result <= thumb.offset)
+    and (pixel < old @pixel or result >= thumb.offset)
+  claim precision > 0 or (old self).kept_up(thumb, pixel, result)
 
   // The first move keeps the grab as its anchor, and takes on any speed at once.
-  claim if old self == Drag(old @pixel, offset) and pixel != old @pixel {
+  claim if old self == Drag(old @pixel, thumb.offset) and pixel != old @pixel {
     self == Drag { ..old self, pixel, precision }
-      and (precision > 0 or result == dragged(scale, offset, pixel - old @pixel))
-      and (precision == 0 or result == @offset_under_pointer(scale))
+      and (precision > 0 or result == dragged(thumb.scale, thumb.offset, pixel - old @pixel))
+      and (precision == 0 or result == @offset_under_pointer(thumb))
   }
 
   // And a move straight back undoes it.
   claim if old self == Drag { ..Drag(pixel, old @anchor.offset), pixel: old @pixel, precision }
-      and offset == (old self).offset_under_pointer(scale) {
+      and thumb.offset == (old self).offset_under_pointer(thumb) {
     result == old @anchor.offset
   }
 
-  if pixel == @pixel { return offset }
-  if is_same_speed(scale, precision, @precision) { return @follow(scale, offset, pixel) }
+  if pixel == @pixel { return thumb.offset }
+  if is_same_speed(thumb.scale, precision, @precision) { return @follow(thumb, pixel) }
 
   // The new speed applies to this move alone, or else the content would jump.
-  var changed = Drag { ..Drag(@pixel, offset), precision, wait: @wait }
-  is_behind = @is_behind_thumb(scale, offset, pixel)
-  was_at_end = @has_reached_an_end(scale)
-  at_new_speed = changed.follow(scale, offset, pixel)
-  at_old_speed = @follow(scale, offset, pixel)
+  var changed = Drag { ..Drag(@pixel, thumb.offset), precision, wait: @wait }
+  is_behind = @is_behind_thumb(thumb, pixel)
+  was_at_end = @has_reached_an_end(thumb)
+  at_new_speed = changed.follow(thumb, pixel)
+  at_old_speed = @follow(thumb, pixel)
 
   // The new anchor forgets the pixels that haven't scrolled anything. If that would let the slower
   // speed outrun the faster, the change waits for a later move.
-  gain = (at_new_speed - offset).abs() - (at_old_speed - offset).abs()
-  has_slack = is_behind or (was_at_end and @has_reached_an_end(scale))
+  gain = (at_new_speed - thumb.offset).abs() - (at_old_speed - thumb.offset).abs()
+  has_slack = is_behind or (was_at_end and @has_reached_an_end(thumb))
   must_wait = if precision < @precision { gain < 0 } else { gain > 0 or (gain == 0 and has_slack) }
   proof lemmas.slower_is_slow_enough(
-    scale,
+    thumb.scale,
     precision,
     @precision,
     pixel - old @pixel,
-    at_old_speed - offset,
+    at_old_speed - thumb.offset,
   )
   proof lemmas.less_is_slow_enough(
-    scale,
+    thumb.scale,
     precision,
     pixel - old @pixel,
-    at_new_speed - offset,
-    at_old_speed - offset,
+    at_new_speed - thumb.offset,
+    at_old_speed - thumb.offset,
   )
-  proof lemmas.further_keeps_up(scale, pixel - old @pixel, offset, at_new_speed, at_old_speed)
+  proof lemmas.further_keeps_up(
+    thumb.scale,
+    pixel - old @pixel,
+    thumb.offset,
+    at_new_speed,
+    at_old_speed,
+  )
   if must_wait { return at_old_speed }
   self = changed
   at_new_speed
 }
 
-// Whether a move to `pixel` wouldn't yet get past the pixel that stands for `offset`, as when the
-// pointer takes back pixels that scrolled nothing.
-fn Drag.is_behind_thumb(self, scale: Scale, offset: Position, pixel: Coordinate) -> Bool {
-  require offset <= scale.max_offset() and @anchor.offset <= scale.max_offset()
+// Whether a move to `pixel` wouldn't yet get past the pixel that stands for the thumb's offset, as
+// when the pointer takes back pixels that scrolled nothing.
+fn Drag.is_behind_thumb(self, thumb: Thumb, pixel: Coordinate) -> Bool {
+  require @anchor.offset <= thumb.scale.max_offset()
 
-  (to_pointer, to_thumb) = (pixel - @anchor.pixel, @distance_to(scale, offset))
+  (to_pointer, to_thumb) = (pixel - @anchor.pixel, @distance_to(thumb))
   if pixel > @pixel { to_pointer <= to_thumb } else { to_pointer >= to_thumb }
 }
 
 // Moves the pointer at the drag's own speed, and returns the new offset.
-fn Drag.follow(edit self, scale: Scale, offset: Position, pixel: Coordinate) -> Position {
-  require offset <= scale.max_offset() and @anchor.offset <= scale.max_offset()
+fn Drag.follow(edit self, thumb: Thumb, pixel: Coordinate) -> Position {
+  require @anchor.offset <= thumb.scale.max_offset()
   require pixel != @pixel
 
-  claim result <= scale.max_offset() and @anchor.offset <= scale.max_offset()
-  claim is_no_jump(scale, pixel - old @pixel, offset, result)
-  claim @precision == 0 or is_slow_enough(scale, @precision, pixel - old @pixel, result - offset)
+  claim result <= thumb.scale.max_offset() and @anchor.offset <= thumb.scale.max_offset()
+  claim is_no_jump(thumb.scale, pixel - old @pixel, thumb.offset, result)
+  claim @precision == 0
+    or is_slow_enough(thumb.scale, @precision, pixel - old @pixel, result - thumb.offset)
   claim @pixel == pixel
-  claim if pixel > old @pixel { result >= offset } else { result <= offset }
-  claim @precision > 0 or (old self).kept_up(scale, offset, pixel, result)
+  claim if pixel > old @pixel { result >= thumb.offset } else { result <= thumb.offset }
+  claim @precision > 0 or (old self).kept_up(thumb, pixel, result)
 
   distance = pixel - @pixel
-  is_returning = @is_returning_to_grab(scale, pixel)
+  is_returning = @is_returning_to_grab(thumb, pixel)
   if is_returning and pixel == @grab.pixel { @anchor = @grab }
 
   proof lemmas.ordinary_keeps_up(
-    scale,
+    thumb.scale,
     @anchor.offset,
     @pixel - @anchor.pixel,
     pixel - @anchor.pixel,
-    offset,
+    thumb.offset,
   )
 
   // After growth, pixels that scrolled nothing may stand for millions of positions. To make them up
   // would lose the reader's place.
-  owed = @offset_under_pointer(scale) - offset
+  owed = @offset_under_pointer(thumb) - thumb.offset
   is_lagging = if distance > 0 { owed > 0 } else { owed < 0 }
   if is_lagging and @precision == 0 {
     // The anchor stays, so that the thumb still waits for a pointer that's on its way back.
     @pixel = pixel
     if is_returning {
-      return hurried(scale, offset, distance, @offset_under_pointer(scale))
+      return hurried(thumb, distance, @offset_under_pointer(thumb))
     }
 
-    return nudged(scale, offset, distance)
+    return nudged(thumb, distance)
   }
 
-  if is_lagging { @regrab(@pixel, offset) }
+  if is_lagging { @regrab(@pixel, thumb.offset) }
 
   spec from = @pixel - @anchor.pixel
   @pixel = pixel
 
   // One of those positions is kept, or else a slow drag would stall whenever growth finished one.
-  if is_lagging and @offset_under_pointer(scale) == offset {
-    @regrab(pixel, offset + distance.sign())
+  if is_lagging and @offset_under_pointer(thumb) == thumb.offset {
+    @regrab(pixel, thumb.offset + distance.sign())
   }
 
   // After a change of scale, the pointer may be ahead of the thumb. The thumb waits for it to come
   // back, and doesn't run against it.
-  wanted = @offset_under_pointer(scale)
-  proof lemmas.keeps_pace(scale, @precision, from, pixel - @anchor.pixel, wanted - offset)
-  proof lemmas.ordinary_is_no_jump(scale, @anchor.offset, from, pixel - @anchor.pixel, offset)
-  proof lemmas.precision_is_no_jump(scale, @precision, distance, offset, wanted)
-  if distance > 0 { max(wanted, offset) } else { min(wanted, offset) }
+  wanted = @offset_under_pointer(thumb)
+  proof lemmas.keeps_pace(
+    thumb.scale,
+    @precision,
+    from,
+    pixel - @anchor.pixel,
+    wanted - thumb.offset,
+  )
+  proof lemmas.ordinary_is_no_jump(
+    thumb.scale,
+    @anchor.offset,
+    from,
+    pixel - @anchor.pixel,
+    thumb.offset,
+  )
+  proof lemmas.precision_is_no_jump(thumb.scale, @precision, distance, thumb.offset, wanted)
+  if distance > 0 { max(wanted, thumb.offset) } else { min(wanted, thumb.offset) }
 }
 
 // Whether an ordinary drag is heading for its grab, whose offset would still put the thumb there.
-fn Drag.is_returning_to_grab(self, scale: Scale, pixel: Coordinate) -> Bool {
-  require @anchor.offset <= scale.max_offset()
+fn Drag.is_returning_to_grab(self, thumb: Thumb, pixel: Coordinate) -> Bool {
+  require @anchor.offset <= thumb.scale.max_offset()
 
   @precision == 0
     and (@grab.pixel - @pixel).sign() == (pixel - @pixel).sign()
-    and @grab.offset <= scale.max_offset()
-    and @distance_to(scale, @grab.offset) == @grab.pixel - @anchor.pixel
+    and @grab.offset <= thumb.scale.max_offset()
+    and pixels_between(thumb.scale, @anchor.offset, @grab.offset, @precision)
+      == @grab.pixel - @anchor.pixel
 }
 
 // Moves the anchor to the new offset, after a change that the pointer didn't make.
@@ -337,67 +350,39 @@ fn Drag.move_anchor(edit self, pixel: Coordinate, before: Thumb, after: Thumb) {
 fn Drag.pixel_for(self, thumb: Thumb) -> Coordinate {
   require @anchor.offset <= thumb.scale.max_offset()
 
-  pixel = @anchor.pixel + @distance_to(thumb.scale, thumb.offset)
+  pixel = @anchor.pixel + @distance_to(thumb)
   Int(pixel.clamp(-most_pixels - 1, most_pixels))  // No pointer can go further.
 }
 
 // Whether the pointer has left the anchor, and gone as far as an end of the content or beyond it.
-fn Drag.has_reached_an_end(self, scale: Scale) -> Bool {
-  require @anchor.offset <= scale.max_offset()
+fn Drag.has_reached_an_end(self, thumb: Thumb) -> Bool {
+  require @anchor.offset <= thumb.scale.max_offset()
 
   claim if result {
-    @offset_under_pointer(scale) == if @pixel > @anchor.pixel { scale.max_offset() } else { 0 }
+    @offset_under_pointer(thumb)
+      == if @pixel > @anchor.pixel { thumb.scale.max_offset() } else { 0 }
   }
 
   distance = @pixel - @anchor.pixel
-  spec end = if distance > 0 { scale.max_offset() } else { 0 }
-  proof lemmas.gets_as_far(
-    scale,
-    @precision,
-    distance,
-    @distance_to(scale, end),
-    end - @anchor.offset,
-  )
-  (distance < 0 and distance <= @distance_to(scale, 0))
-    or (distance > 0 and distance >= @distance_to(scale, scale.max_offset()))
+  if distance == 0 { return false }
+  end = if distance > 0 { thumb.scale.max_offset() } else { 0 }
+  to_end = pixels_between(thumb.scale, @anchor.offset, end, @precision)
+  proof lemmas.gets_as_far(thumb.scale, @precision, distance, to_end, end - @anchor.offset)
+  if distance > 0 { distance >= to_end } else { distance <= to_end }
 }
 
-// How far from the anchor the pointer has to be to scroll to an offset.
-fn Drag.distance_to(self, scale: Scale, offset: Position) -> i128 {
-  require offset <= scale.max_offset() and @anchor.offset <= scale.max_offset()
+// How far from the anchor the pointer has to be to stand for the thumb's offset.
+fn Drag.distance_to(self, thumb: Thumb) -> i128 {
+  require @anchor.offset <= thumb.scale.max_offset()
 
-  // At any speed, the pointer has at least as far to go to an end as the thumb has.
-  claim if offset == 0 { result <= -scale.thumb_start(@anchor.offset) }
-  claim if offset == scale.max_offset() {
-    result >= scale.travel() - scale.thumb_start(@anchor.offset)
-  }
-
-  claim @precision == 0
-    or result.abs() * scale.max_offset()
-      >= (offset - @anchor.offset).abs() * pixels_to_cross(scale, @precision)
-
-  if offset == @anchor.offset { return 0 }
-  if @precision == 0 {
-    return scale.thumb_start(offset) - scale.thumb_start(@anchor.offset)
-  }
-
-  // Positions were rounded toward the anchor, so pixels are rounded away from it.
-  stretched = i128(offset - @anchor.offset) * stretched_travel(scale, @precision)
-  stretched.div_round(scale.max_offset(), :up) else never
+  pixels_between(thumb.scale, @anchor.offset, thumb.offset, @precision)
 }
 
-fn Drag.offset_under_pointer(self, scale: Scale) -> Position {
-  require @anchor.offset <= scale.max_offset()
+// The offset that the pointer stands for, which needn't be the thumb's.
+fn Drag.offset_under_pointer(self, thumb: Thumb) -> Position {
+  require @anchor.offset <= thumb.scale.max_offset()
 
-  spec exact = @anchor.offset + precise_scroll(scale, @precision, @pixel - @anchor.pixel)
-
-  claim result <= scale.max_offset()
-  claim @precision == 0 or result == exact.clamp(0, scale.max_offset())
-
-  distance = @pixel - @anchor.pixel
-  if distance == 0 or scale.max_offset() == 0 { return @anchor.offset }
-  if @precision == 0 { return dragged(scale, @anchor.offset, distance) }
-  dragged_precisely(scale, @anchor.offset, distance, @precision)
+  dragged_at_speed(thumb.scale, @anchor.offset, @pixel - @anchor.pixel, @precision)
 }
 
 // The nearest pixel to `pixel` from `one` to `other`, which may be in either order.
@@ -411,20 +396,20 @@ pub spec fn Drag.has_only_left(self, grab: Coordinate, thumb: Thumb) -> Bool {
   grabbed = thumb.scrolled_to(@anchor.offset)
   self == Drag { ..Drag(grab, @anchor.offset), pixel: @pixel, precision: @precision }
     and grabbed.first_pixel() <= grab <= grabbed.last_pixel()
-    and thumb.offset == @offset_under_pointer(thumb.scale)
+    and thumb.offset == @offset_under_pointer(thumb)
 }
 
 // How many pixels an ordinary drag has to go, forward or back, before it starts to scroll.
-spec fn Drag.slack(self, scale: Scale, offset: Position, is_forward: Bool) -> Int {
-  if max(offset, @anchor.offset) > scale.max_offset() { return 0 }
-  if @precision > 0 or @is_in_step(scale, offset) { return 0 }
-  to_thumb = @anchor.pixel + @distance_to(scale, offset) - @pixel
+spec fn Drag.slack(self, thumb: Thumb, is_forward: Bool) -> Int {
+  if @anchor.offset > thumb.scale.max_offset() { return 0 }
+  if @precision > 0 or @is_in_step(thumb) { return 0 }
+  to_thumb = @anchor.pixel + @distance_to(thumb) - @pixel
   max(if is_forward { to_thumb } else { -to_thumb }, 0)
 }
 
 // A move to `pixel` kept up between two offsets, once its slack was taken in.
-spec fn Drag.kept_up(self, scale: Scale, from: Position, pixel: Coordinate, to: Position) -> Bool {
-  keeps_up(scale, pixel - @pixel, @slack(scale, from, pixel > @pixel), from, to)
+spec fn Drag.kept_up(self, thumb: Thumb, pixel: Coordinate, to: Position) -> Bool {
+  keeps_up(thumb.scale, pixel - @pixel, @slack(thumb, pixel > @pixel), thumb.offset, to)
 }
 
 // A pointer that's only been dragged beyond an end gets back to that end before it gets to its grab
@@ -434,7 +419,7 @@ proof fn end_is_on_way_back(drag: Drag, grab: Coordinate, thumb: Thumb) {
 
   spec end = drag.pixel_for(thumb)
 
-  claim if drag.has_only_left(grab, thumb) and drag.has_reached_an_end(thumb.scale) {
+  claim if drag.has_only_left(grab, thumb) and drag.has_reached_an_end(thumb) {
     Drag { ..drag, pixel: end }.has_only_left(grab, thumb)
       and if drag.pixel > grab {
         max(grab, thumb.first_pixel()) <= end <= drag.pixel
@@ -443,9 +428,9 @@ proof fn end_is_on_way_back(drag: Drag, grab: Coordinate, thumb: Thumb) {
       }
   }
 
-  if drag.has_only_left(grab, thumb) and drag.has_reached_an_end(thumb.scale) {
+  if drag.has_only_left(grab, thumb) and drag.has_reached_an_end(thumb) {
     // The end's own pixel still stands for that end.
     back = Drag { ..drag, pixel: end }
-    prove end == grab or back.has_reached_an_end(thumb.scale)
+    prove end == grab or back.has_reached_an_end(thumb)
   }
 }

@@ -1,6 +1,7 @@
 // The arithmetic of a drag's speeds, which turns pixels into positions. Nothing here has any state.
 
 import ../scale { Position, Scale, most_pixels }
+import ../thumb { Thumb }
 import ./lemmas
 import ./rules { is_no_jump, keeps_up, pixels_to_cross, precise_scroll }
 
@@ -12,6 +13,44 @@ const slowdown = 10
 // The pixels from one coordinate to another.
 pub type Distance = Int where -2 * most_pixels - 1 <= it <= 2 * most_pixels + 1
 
+// Where a drag of this many pixels gets to from an offset.
+pub fn dragged_at_speed(
+  scale: Scale,
+  offset: Position,
+  distance: Distance,
+  precision: Precision,
+) -> Position {
+  require offset <= scale.max_offset()
+
+  spec exact = offset + precise_scroll(scale, precision, distance)
+
+  claim result <= scale.max_offset()
+  claim precision == 0 or result == exact.clamp(0, scale.max_offset())
+
+  if distance == 0 or scale.max_offset() == 0 { return offset }
+  if precision == 0 { return dragged(scale, offset, distance) }
+  dragged_precisely(scale, offset, distance, precision)
+}
+
+// How far a drag has to go to scroll from one offset to another.
+pub fn pixels_between(scale: Scale, from: Position, to: Position, precision: Precision) -> i128 {
+  require from <= scale.max_offset() and to <= scale.max_offset()
+
+  // At any speed, the pointer has at least as far to go to an end as the thumb has.
+  claim if to == 0 { result <= -scale.thumb_start(from) }
+  claim if to == scale.max_offset() { result >= scale.travel() - scale.thumb_start(from) }
+  claim precision == 0
+    or result.abs() * scale.max_offset() >= (to - from).abs() * pixels_to_cross(scale, precision)
+
+  if to == from { return 0 }
+  if precision == 0 { return scale.thumb_start(to) - scale.thumb_start(from) }
+
+  // Positions were rounded toward `from`, so pixels are rounded away from it.
+  stretched = i128(to - from) * stretched_travel(scale, precision)
+  stretched.div_round(scale.max_offset(), :up) else never
+}
+
+// Where an ordinary drag gets to.
 pub fn dragged(scale: Scale, offset: Position, distance: Distance) -> Position {
   require offset <= scale.max_offset()
 
@@ -22,12 +61,11 @@ pub fn dragged(scale: Scale, offset: Position, distance: Distance) -> Position {
 }
 
 // Drags by at least one position, or else small moves would get nowhere in short content.
-pub fn nudged(scale: Scale, offset: Position, distance: Distance) -> Position {
-  require offset <= scale.max_offset()
+pub fn nudged(thumb: Thumb, distance: Distance) -> Position {
+  claim is_no_jump(thumb.scale, distance, thumb.offset, result)
+  claim keeps_up(thumb.scale, distance, 0, thumb.offset, result)
 
-  claim is_no_jump(scale, distance, offset, result)
-  claim keeps_up(scale, distance, 0, offset, result)
-
+  (scale, offset) = (thumb.scale, thumb.offset)
   proof lemmas.ordinary_keeps_up(scale, offset, 0, distance, offset)
   moved = dragged(scale, offset, distance)
   if moved != offset { moved } else { scale.nearest_offset(i128(offset) + distance.sign()) }
@@ -35,15 +73,16 @@ pub fn nudged(scale: Scale, offset: Position, distance: Distance) -> Position {
 
 // Drags as near to `wanted` as it can without a jump. This rounds up, since a thumb that fell any
 // further behind might not get back to the grab with the pointer.
-pub fn hurried(scale: Scale, offset: Position, distance: Distance, wanted: Position) -> Position {
-  require max(offset, wanted) <= scale.max_offset()
+pub fn hurried(thumb: Thumb, distance: Distance, wanted: Position) -> Position {
+  require wanted <= thumb.scale.max_offset()
 
-  claim is_no_jump(scale, distance, offset, result)
-  claim if (wanted - offset) * distance.sign() > 0 {
-    (result - offset) * distance.sign() >= 0
-      and (result == wanted or keeps_up(scale, distance, 0, offset, result))
+  claim is_no_jump(thumb.scale, distance, thumb.offset, result)
+  claim if (wanted - thumb.offset) * distance.sign() > 0 {
+    (result - thumb.offset) * distance.sign() >= 0
+      and (result == wanted or keeps_up(thumb.scale, distance, 0, thumb.offset, result))
   }
 
+  (scale, offset) = (thumb.scale, thumb.offset)
   if scale.max_offset() < scale.travel() {
     most = (i128(distance.abs()) * scale.max_offset()).div_round(scale.travel(), :up) else never
     return Int(i128(wanted).clamp(offset - most, offset + most))
@@ -53,7 +92,7 @@ pub fn hurried(scale: Scale, offset: Position, distance: Distance, wanted: Posit
   if pixels.abs() <= distance.abs() { wanted } else { dragged(scale, offset, distance) }
 }
 
-pub fn dragged_precisely(
+fn dragged_precisely(
   scale: Scale,
   offset: Position,
   distance: Distance,
@@ -81,7 +120,7 @@ pub fn is_same_speed(scale: Scale, one: Precision, other: Precision) -> Bool {
 
 // How many pixels a precision drag takes to cross the content. After the first slowdown, it stops
 // slowing at one position a pixel, where every offset can be reached.
-pub fn stretched_travel(scale: Scale, precision: Precision) -> Int {
+fn stretched_travel(scale: Scale, precision: Precision) -> Int {
   require scale.max_offset() > 0
 
   claim result >= slowdown * scale.travel() > 0
