@@ -63,7 +63,7 @@ pub fn Drag.move(edit self, thumb: Thumb, pixel: Coordinate, precision: Precisio
 
   spec left = pixel - @pixel
   spec slack = @slack(thumb, left > 0)
-  offset = @scroll(thumb, pixel, precision)
+  offset = @move_at_speed(thumb, pixel, precision)
   proof lemmas.covers_whole_move(thumb, offset, precision, left, slack, distance, most_waited)
 
   if edit @wait is some(wait) and precision == 0 { wait.was_ordinary = true }
@@ -151,149 +151,134 @@ fn Drag.is_in_step(self, thumb: Thumb) -> Bool {
 }
 
 // Moves the pointer at a speed that may be new, and returns the new offset.
-fn Drag.scroll(edit self, thumb: Thumb, pixel: Coordinate, precision: Precision) -> Position {
+fn Drag.move_at_speed(
+  edit self,
+  thumb: Thumb,
+  pixel: Coordinate,
+  precision: Precision,
+) -> Position {
+  spec scale = thumb.scale
+  spec offset = thumb.offset
+  spec distance = pixel - old @pixel
+
   require @anchor.offset <= thumb.scale.max_offset()
 
-  claim result <= thumb.scale.max_offset() and @anchor.offset <= thumb.scale.max_offset()
-  claim is_no_jump(thumb.scale, pixel - old @pixel, thumb.offset, result)
-  claim precision == 0
-    or is_slow_enough(thumb.scale, precision, pixel - old @pixel, result - thumb.offset)
-  claim @pixel == pixel
-  claim (pixel > old @pixel or result <= thumb.offset)
-    and (pixel < old @pixel or result >= thumb.offset)
+  claim result <= scale.max_offset() and @anchor.offset <= scale.max_offset() and @pixel == pixel
+  claim (distance > 0 or result <= offset) and (distance < 0 or result >= offset)
+  claim is_no_jump(scale, distance, offset, result)
+  claim precision == 0 or is_slow_enough(scale, precision, distance, result - offset)
   claim precision > 0 or (old self).kept_up(thumb, pixel, result)
 
   // The first move keeps the grab as its anchor, and takes on any speed at once.
-  claim if old self == Drag(old @pixel, thumb.offset) and pixel != old @pixel {
+  claim if old self == Drag(old @pixel, offset) and distance != 0 {
     self == Drag { ..old self, pixel, precision }
-      and (precision > 0 or result == dragged(thumb.scale, thumb.offset, pixel - old @pixel))
+      and (precision > 0 or result == dragged(scale, offset, distance))
       and (precision == 0 or result == @offset_under_pointer(thumb))
   }
 
   // And a move straight back undoes it.
   claim if old self == Drag { ..Drag(pixel, old @anchor.offset), pixel: old @pixel, precision }
-      and thumb.offset == (old self).offset_under_pointer(thumb) {
+      and offset == (old self).offset_under_pointer(thumb) {
     result == old @anchor.offset
   }
 
   if pixel == @pixel { return thumb.offset }
-  if is_same_speed(thumb.scale, precision, @precision) { return @follow(thumb, pixel) }
+  if is_same_speed(thumb.scale, precision, @precision) { return @move_at_own_speed(thumb, pixel) }
 
   // The new speed applies to this move alone, or else the content would jump.
   var changed = Drag { ..Drag(@pixel, thumb.offset), precision, wait: @wait }
-  is_behind = @is_behind_thumb(thumb, pixel)
+  is_behind = @stays_behind_thumb(thumb, pixel)
   was_at_end = @has_reached_an_end(thumb)
-  at_new_speed = changed.follow(thumb, pixel)
-  at_old_speed = @follow(thumb, pixel)
+  at_new_speed = changed.move_at_own_speed(thumb, pixel)
+  at_old_speed = @move_at_own_speed(thumb, pixel)
 
   // The new anchor forgets the pixels that haven't scrolled anything. If that would let the slower
-  // speed outrun the faster, the change waits for a later move.
+  // speed outrun the faster, the change is put off until a later move.
   gain = (at_new_speed - thumb.offset).abs() - (at_old_speed - thumb.offset).abs()
-  has_slack = is_behind or (was_at_end and @has_reached_an_end(thumb))
-  must_wait = if precision < @precision { gain < 0 } else { gain > 0 or (gain == 0 and has_slack) }
-  proof lemmas.slower_is_slow_enough(
-    thumb.scale,
-    precision,
-    @precision,
-    pixel - old @pixel,
-    at_old_speed - thumb.offset,
-  )
-  proof lemmas.less_is_slow_enough(
-    thumb.scale,
-    precision,
-    pixel - old @pixel,
-    at_new_speed - thumb.offset,
-    at_old_speed - thumb.offset,
-  )
-  proof lemmas.further_keeps_up(
-    thumb.scale,
-    pixel - old @pixel,
-    thumb.offset,
-    at_new_speed,
-    at_old_speed,
-  )
-  if must_wait { return at_old_speed }
+  has_gap = is_behind or (was_at_end and @has_reached_an_end(thumb))
+  is_put_off = if precision < @precision { gain < 0 } else { gain > 0 or (gain == 0 and has_gap) }
+
+  spec old_scroll = at_old_speed - offset
+  proof lemmas.slower_is_slow_enough(scale, precision, @precision, distance, old_scroll)
+  proof lemmas.less_is_slow_enough(scale, precision, distance, at_new_speed - offset, old_scroll)
+  proof lemmas.further_keeps_up(scale, distance, offset, at_new_speed, at_old_speed)
+  if is_put_off { return at_old_speed }
   self = changed
   at_new_speed
 }
 
-// Whether a move to `pixel` wouldn't yet get past the pixel that stands for the thumb's offset, as
-// when the pointer takes back pixels that scrolled nothing.
-fn Drag.is_behind_thumb(self, thumb: Thumb, pixel: Coordinate) -> Bool {
-  require @anchor.offset <= thumb.scale.max_offset()
+// Moves the pointer without changing speed, and returns the new offset.
+fn Drag.move_at_own_speed(edit self, thumb: Thumb, pixel: Coordinate) -> Position {
+  spec scale = thumb.scale
+  spec distance = pixel - old @pixel
 
-  (to_pointer, to_thumb) = (pixel - @anchor.pixel, @distance_to(thumb))
-  if pixel > @pixel { to_pointer <= to_thumb } else { to_pointer >= to_thumb }
-}
-
-// Moves the pointer at the drag's own speed, and returns the new offset.
-fn Drag.follow(edit self, thumb: Thumb, pixel: Coordinate) -> Position {
   require @anchor.offset <= thumb.scale.max_offset()
   require pixel != @pixel
 
-  claim result <= thumb.scale.max_offset() and @anchor.offset <= thumb.scale.max_offset()
-  claim is_no_jump(thumb.scale, pixel - old @pixel, thumb.offset, result)
-  claim @precision == 0
-    or is_slow_enough(thumb.scale, @precision, pixel - old @pixel, result - thumb.offset)
-  claim @pixel == pixel
-  claim if pixel > old @pixel { result >= thumb.offset } else { result <= thumb.offset }
+  claim result <= scale.max_offset() and @anchor.offset <= scale.max_offset() and @pixel == pixel
+  claim if distance > 0 { result >= thumb.offset } else { result <= thumb.offset }
+  claim is_no_jump(scale, distance, thumb.offset, result)
+  claim @precision == 0 or is_slow_enough(scale, @precision, distance, result - thumb.offset)
   claim @precision > 0 or (old self).kept_up(thumb, pixel, result)
 
-  distance = pixel - @pixel
-  is_returning = @is_returning_to_grab(thumb, pixel)
-  if is_returning and pixel == @grab.pixel { @anchor = @grab }
+  if @is_returning_to_grab(thumb, pixel) { return @return_to_grab(thumb, pixel) }
+  if not @is_thumb_lagging(thumb, pixel) { return @follow_anchor(thumb, pixel) }
 
-  proof lemmas.ordinary_keeps_up(
-    thumb.scale,
-    @anchor.offset,
-    @pixel - @anchor.pixel,
-    pixel - @anchor.pixel,
-    thumb.offset,
-  )
+  // After growth, a lag may stand for millions of positions. To make them up would lose the
+  // reader's place.
+  if @precision == 0 { @keep_lag(thumb, pixel) } else { @forget_lag(thumb, pixel) }
+}
 
-  // After growth, pixels that scrolled nothing may stand for millions of positions. To make them up
-  // would lose the reader's place.
-  owed = @offset_under_pointer(thumb) - thumb.offset
-  is_lagging = if distance > 0 { owed > 0 } else { owed < 0 }
-  if is_lagging and @precision == 0 {
-    // The anchor stays, so that the thumb still waits for a pointer that's on its way back.
-    @pixel = pixel
-    if is_returning {
-      return hurried(thumb, distance, @offset_under_pointer(thumb))
-    }
+// The plain drag, which goes to the offset that the pointer stands for. If that's still behind the
+// thumb, nothing scrolls, so that the thumb doesn't run against the pointer.
+fn Drag.follow_anchor(edit self, thumb: Thumb, pixel: Coordinate) -> Position {
+  require @anchor.offset <= thumb.scale.max_offset()
 
-    return nudged(thumb, distance)
-  }
-
-  if is_lagging { @regrab(@pixel, thumb.offset) }
-
+  spec scale = thumb.scale
   spec from = @pixel - @anchor.pixel
+  spec to = pixel - @anchor.pixel
+  is_forward = pixel > @pixel
   @pixel = pixel
-
-  // One of those positions is kept, or else a slow drag would stall whenever growth finished one.
-  if is_lagging and @offset_under_pointer(thumb) == thumb.offset {
-    @regrab(pixel, thumb.offset + distance.sign())
-  }
-
-  // After a change of scale, the pointer may be ahead of the thumb. The thumb waits for it to come
-  // back, and doesn't run against it.
   wanted = @offset_under_pointer(thumb)
-  proof lemmas.keeps_pace(
-    thumb.scale,
-    @precision,
-    from,
-    pixel - @anchor.pixel,
-    wanted - thumb.offset,
-  )
-  proof lemmas.ordinary_is_no_jump(
-    thumb.scale,
-    @anchor.offset,
-    from,
-    pixel - @anchor.pixel,
-    thumb.offset,
-  )
-  proof lemmas.precision_is_no_jump(thumb.scale, @precision, distance, thumb.offset, wanted)
-  if distance > 0 { max(wanted, thumb.offset) } else { min(wanted, thumb.offset) }
+  proof lemmas.ordinary_keeps_up(scale, @anchor.offset, from, to, thumb.offset)
+  proof lemmas.ordinary_is_no_jump(scale, @anchor.offset, from, to, thumb.offset)
+  proof lemmas.keeps_pace(scale, @precision, from, to, wanted - thumb.offset)
+  proof lemmas.precision_is_no_jump(scale, @precision, to - from, thumb.offset, wanted)
+  if is_forward { max(wanted, thumb.offset) } else { min(wanted, thumb.offset) }
+}
+
+// Heads for the grab, and takes it as the anchor again on getting there. A thumb that lags hurries,
+// so that it gets there with the pointer.
+fn Drag.return_to_grab(edit self, thumb: Thumb, pixel: Coordinate) -> Position {
+  require max(@anchor.offset, @grab.offset) <= thumb.scale.max_offset()
+
+  if pixel == @grab.pixel { @anchor = @grab }
+  if not @is_thumb_lagging(thumb, pixel) { return @follow_anchor(thumb, pixel) }
+  spec from = @pixel - @anchor.pixel
+  distance = pixel - @pixel
+  proof lemmas.ordinary_keeps_up(thumb.scale, @anchor.offset, from, from + distance, thumb.offset)
+  @pixel = pixel
+  hurried(thumb, distance, @offset_under_pointer(thumb))
+}
+
+// An ordinary drag takes a lagging thumb as far as the pointer goes. The anchor stays, so the lag
+// is slack for a pointer that turns back.
+fn Drag.keep_lag(edit self, thumb: Thumb, pixel: Coordinate) -> Position {
+  distance = pixel - @pixel
+  @pixel = pixel
+  nudged(thumb, distance)
+}
+
+// A precision drag starts afresh from a lagging thumb.
+fn Drag.forget_lag(edit self, thumb: Thumb, pixel: Coordinate) -> Position {
+  way = (pixel - @pixel).sign()
+  @regrab(@pixel, thumb.offset)
+  offset = @follow_anchor(thumb, pixel)
+  if offset != thumb.offset { return offset }
+
+  // One position of the lag is kept, or else a slow drag would stall whenever growth finished one.
+  @regrab(pixel, thumb.offset + way)
+  @anchor.offset
 }
 
 // Whether an ordinary drag is heading for its grab, whose offset would still put the thumb there.
@@ -305,6 +290,22 @@ fn Drag.is_returning_to_grab(self, thumb: Thumb, pixel: Coordinate) -> Bool {
     and @grab.offset <= thumb.scale.max_offset()
     and pixels_between(thumb.scale, @anchor.offset, @grab.offset, @precision)
       == @grab.pixel - @anchor.pixel
+}
+
+// Whether the pointer already stands for an offset past the thumb's, on the way to `pixel`.
+fn Drag.is_thumb_lagging(self, thumb: Thumb, pixel: Coordinate) -> Bool {
+  require @anchor.offset <= thumb.scale.max_offset()
+
+  owed = @offset_under_pointer(thumb) - thumb.offset
+  if pixel > @pixel { owed > 0 } else { owed < 0 }
+}
+
+// Whether a move to `pixel` wouldn't yet get past the pixel that stands for the thumb's offset.
+fn Drag.stays_behind_thumb(self, thumb: Thumb, pixel: Coordinate) -> Bool {
+  require @anchor.offset <= thumb.scale.max_offset()
+
+  (to_pointer, to_thumb) = (pixel - @anchor.pixel, @distance_to(thumb))
+  if pixel > @pixel { to_pointer <= to_thumb } else { to_pointer >= to_thumb }
 }
 
 // Moves the anchor to the new offset, after a change that the pointer didn't make.
