@@ -75,7 +75,7 @@ pub type Scrollbar {
   pub readonly offset: Position = 0,
 }
   claim @offset <= @scale.max_offset()
-  claim if @gesture is :dragging(held) { held.anchor.offset <= @scale.max_offset() }
+  claim if @gesture is :dragging(held) { held.grip.anchor.offset <= @scale.max_offset() }
   claim @scale.track == @layout.length and @scale.min_thumb == @options.min_thumb
   claim @scale.wanted_marker_length == @options.marker_length
   claim @layout.axis == @options.axis and @layout.marker_thickness == @options.marker_lane
@@ -366,7 +366,7 @@ pub fn Scrollbar.press(edit self, pointer: Pointer) {
 
   claim @is_held() == (target is :before_thumb | :thumb | :after_thumb)
   claim if target is :nothing | :thumb { @offset == old @offset }
-  claim if target is :thumb { @gesture is :dragging(held) and held.pixel == at }
+  claim if target is :thumb { @gesture is :dragging(held) and held.grip.pixel == at }
   claim if target is :cluster(cluster) { @is_centered_on(cluster.shown.position) }
   claim if target is :before_thumb | :after_thumb {
     @gesture is :paging(held)
@@ -423,7 +423,7 @@ pub fn Scrollbar.move(edit self, pointer: Pointer) {
   claim obeyed(pointer, old self, self)
   claim match old @gesture {
     :idle => not @is_held()
-    :dragging(_) => @gesture is :dragging(held) and held.pixel == to
+    :dragging(_) => @gesture is :dragging(held) and held.grip.pixel == to
     :paging(held) => @is_still_paging(held, to, pointer.time)
   }
 
@@ -503,15 +503,15 @@ spec fn obeyed(pointer: Pointer, before: Scrollbar, after: Scrollbar) -> Bool {
   to = before.layout.coordinate(pointer.x, pointer.y)
   match before.gesture {
     :idle => after.offset == before.offset
-    :dragging(held) => (to > held.pixel or after.offset <= before.offset)
-      and (to < held.pixel or after.offset >= before.offset)
-      and is_no_jump(before.scale, to - held.pixel, before.offset, after.offset)
-      and (pointer.is_precise or went_with(held.pixel, to, before, after))
+    :dragging(held) => (to > held.grip.pixel or after.offset <= before.offset)
+      and (to < held.grip.pixel or after.offset >= before.offset)
+      and is_no_jump(before.scale, to - held.grip.pixel, before.offset, after.offset)
+      and (pointer.is_precise or went_with(held.grip.pixel, to, before, after))
       and (not pointer.is_precise
         or is_slow_enough(
           before.scale,
           1 + before.steps_aside(pointer),
-          to - held.pixel,
+          to - held.grip.pixel,
           after.offset - before.offset,
         ))
     :paging(held) => turned_pages(held, before.pages_due(held, pointer.time), before, after)
@@ -539,7 +539,7 @@ spec fn Scrollbar.steps_aside(self, pointer: Pointer) -> Int {
 spec fn is_same_press(before: Gesture, after: Gesture) -> Bool {
   match before {
     :idle => after is :idle
-    :dragging(was) => after is :dragging(held) and held.pixel == was.pixel
+    :dragging(was) => after is :dragging(held) and held.grip.pixel == was.grip.pixel
     :paging(was) => after is :paging(held) and held == was
   }
 }
@@ -601,9 +601,9 @@ internal spec fn Scrollbar.has_only_left(
 ) -> Bool {
   pixel = @layout.coordinate(grab.x, grab.y)
   @gesture is :dragging(held)
-    and held.anchor.offset == offset
+    and held.grip.anchor.offset == offset
     and held.has_only_left(pixel, @placed_thumb())
-    and (held.pixel == pixel or held.precision == @precision_at(to))
+    and (held.grip.pixel == pixel or held.grip.precision == @precision_at(to))
 }
 
 // How far along the bar the pointer is from the thumb's first pixel.

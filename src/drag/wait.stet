@@ -3,8 +3,8 @@
 // A drag has to remember this. Growth can take the end past the pointer, and a change of speed
 // moves the anchor, so neither of those shows whether the pointer has come back.
 
-import ./layout { Coordinate }
-import ./thumb { Thumb }
+import ../layout { Coordinate }
+import ../thumb { Thumb }
 
 pub data Wait {
   // Whether the pointer went to the far end, and not to the start.
