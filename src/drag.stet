@@ -1,6 +1,16 @@
-// A drag of the thumb.
+// A drag of the thumb, which is a grip and, once it has got to an end, a wait.
+//
+// By its grip, the pointer stands for an offset. They're in step if that's the thumb's offset, and
+// the pointer is short of the ends. A change or an end can put them out of step, in these ways:
+// - Slack is the pixels that an ordinary drag still has to go, the way that it's moving, to get to
+//   the pixel that stands for the thumb's offset. They scroll nothing.
+// - A move stays behind the thumb if it doesn't get past that pixel, at either speed.
+// - The thumb lags if the pointer is already past it, and stands for an offset that's further on.
+//   So the same gap is a lag for a move one way, and slack for a move the other way.
+// - The thumb waits from when it gets to an end until the pointer comes back. The other three are
+//   worked out from the anchor, but a wait is remembered, so it outlasts a change of speed.
 
-import ./drag/grip { Grip, end_is_on_way_back }
+import ./drag/grip { Grip }
 import ./drag/lemmas
 import ./drag/rules { is_no_jump, is_slow_enough, keeps_up }
 import ./drag/speed { Precision }
@@ -13,7 +23,8 @@ pub type Drag { pub readonly grip: Grip, wait: Wait? = none }
 
 pub fn Drag.new(pixel: Coordinate, offset: Position) -> Drag { Drag { grip: Grip(pixel, offset) } }
 
-// Moves the pointer, and returns the new offset.
+// Moves the pointer, and returns the new offset. The move first goes through any wait, then has its
+// slack limited, and then scrolls by what's left of it.
 pub fn Drag.move(edit self, thumb: Thumb, pixel: Coordinate, precision: Precision) -> Position {
   spec scale = thumb.scale
   spec distance = pixel - old @grip.pixel
@@ -50,27 +61,14 @@ pub fn Drag.move(edit self, thumb: Thumb, pixel: Coordinate, precision: Precisio
   offset = @grip.move_at_speed(thumb, pixel, precision)
   proof lemmas.covers_whole_move(thumb, offset, precision, left, slack, distance, most_waited)
 
-  if edit @wait is some(wait) and precision == 0 { wait.was_ordinary = true }
-  if offset != thumb.offset and @has_caught_up(thumb.scrolled_to(offset)) { @wait = none }
+  if @wait is some(wait) {
+    @wait = wait.after_move(@grip, thumb, thumb.scrolled_to(offset), precision)
+  }
+
   offset
 }
 
-// Starts a wait, if the pointer has got to an end.
-fn Drag.notice_end(edit self, thumb: Thumb) {
-  require @grip.anchor.offset <= thumb.scale.max_offset()
-
-  if @wait is not none or not @grip.has_reached_an_end(thumb) { return }
-  pixel = @grip.pixel_for(thumb)
-  @wait = Wait {
-    is_forward: @grip.pixel > @grip.anchor.pixel,
-    pixel,
-    spot: pixel - thumb.first_pixel(),
-    was_ordinary: @grip.precision == 0,
-  }
-}
-
-// Takes the pointer through as much of a move as the thumb waits for, which is the same at any
-// speed.
+// Takes the pointer through as much of a move as the thumb waits for.
 fn Drag.approach_thumb(edit self, thumb: Thumb, pixel: Coordinate) {
   require @grip.anchor.offset <= thumb.scale.max_offset()
 
@@ -81,31 +79,8 @@ fn Drag.approach_thumb(edit self, thumb: Thumb, pixel: Coordinate) {
     @grip == (old @grip).moved_to(@grip.pixel, old @grip.precision) and @has_only_left(pixel, thumb)
   }
 
-  proof end_is_on_way_back(@grip, pixel, thumb)
-  @notice_end(thumb)
-  wait = @wait else return
-  if (pixel > @grip.pixel) == wait.is_forward and wait.is_beyond(@grip.pixel, thumb) { return }
-
-  // If a change has taken the pointer's spot past it, the wait ends where the pointer is.
-  until =
-    between(wait.until(thumb), @grip.pixel, thumb.longest_wait(@grip.pixel, not wait.is_forward))
-  @grip.hold_thumb(thumb, between(pixel, @grip.pixel, until), until)
-  if @grip.pixel == until { @wait = none }
-}
-
-// Whether a drag that has scrolled on into new content has left the thumb nothing to wait for.
-fn Drag.has_caught_up(self, thumb: Thumb) -> Bool {
-  require @grip.anchor.offset <= thumb.scale.max_offset()
-
-  wait = @wait else return false
-
-  // A precision drag's thumb doesn't keep up with the pointer, so anywhere along the bar will do.
-  if not wait.was_ordinary {
-    return 0 < thumb.offset < thumb.scale.max_offset()
-      and 0 <= @grip.pixel - thumb.track_start < thumb.scale.track
-  }
-
-  @grip.precision == 0 and @grip.is_in_step(thumb) and @grip.pixel_for(thumb) == wait.until(thumb)
+  proof lemmas.end_is_on_way_back(@grip, pixel, thumb)
+  if @current_wait(thumb) is some(wait) { @wait = wait.after_approach(edit @grip, thumb, pixel) }
 }
 
 // Carries the drag on from a change that the pointer didn't make.
@@ -117,22 +92,15 @@ pub fn Drag.carry_over(edit self, before: Thumb, after: Thumb) {
     @grip.anchor.offset == after.offset
   }
 
-  @notice_end(before)
-  if edit @wait is some(wait) and wait.was_ordinary {
-    // At an end, the pointer keeps its spot on the thumb instead. Each new line takes the thumb a
-    // whole pixel off the end, and those would add up.
-    wait.pixel = none
-    @grip.move_anchor(wait.until(after), before, after)
-  } else {
-    @grip.carry_over(before, after)
-  }
-
-  if @wait is some(wait) and wait.until(after) == @grip.pixel { @wait = none }
+  wait = @current_wait(before) else return @grip.carry_over(before, after)
+  @wait = wait.after_change(edit @grip, before, after)
 }
 
-// The nearest pixel to `pixel` from `one` to `other`, which may be in either order.
-fn between(pixel: Coordinate, one: Coordinate, other: Coordinate) -> Coordinate {
-  pixel.clamp(min(one, other), max(one, other))
+// A wait isn't started by the move that gets to an end, but by the next move or change.
+fn Drag.current_wait(self, thumb: Thumb) -> Wait? {
+  require @grip.anchor.offset <= thumb.scale.max_offset()
+
+  @wait else Wait.start(@grip, thumb)
 }
 
 // The thumb was grabbed at `grab`, and has only been dragged since, at one speed and with no wait.

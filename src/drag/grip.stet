@@ -181,7 +181,8 @@ fn Grip.forget_lag(edit self, thumb: Thumb, pixel: Coordinate) -> Position {
   @anchor.offset
 }
 
-// Moves the pointer without scrolling, and has the thumb's offset start again from `until`.
+// Moves the pointer without scrolling, and makes `until` the pixel that stands for the thumb's
+// offset.
 pub fn Grip.hold_thumb(edit self, thumb: Thumb, pixel: Coordinate, until: Coordinate) {
   require @anchor.offset <= thumb.scale.max_offset()
 
@@ -314,27 +315,4 @@ pub spec fn Grip.slack(self, thumb: Thumb, is_forward: Bool) -> Int {
 // A move to `pixel` kept up between two offsets, once its slack was taken in.
 spec fn Grip.kept_up(self, thumb: Thumb, pixel: Coordinate, to: Position) -> Bool {
   keeps_up(thumb.scale, pixel - @pixel, @slack(thumb, pixel > @pixel), thumb.offset, to)
-}
-
-// A pointer that's only been dragged beyond an end gets back to that end before it gets to its grab
-// or passes the thumb.
-pub proof fn end_is_on_way_back(grip: Grip, grab: Coordinate, thumb: Thumb) {
-  require grip.anchor.offset <= thumb.scale.max_offset()
-
-  spec end = grip.pixel_for(thumb)
-
-  claim if grip.has_only_left(grab, thumb) and grip.has_reached_an_end(thumb) {
-    Grip { ..grip, pixel: end }.has_only_left(grab, thumb)
-      and if grip.pixel > grab {
-        max(grab, thumb.first_pixel()) <= end <= grip.pixel
-      } else {
-        grip.pixel <= end <= min(grab, thumb.last_pixel())
-      }
-  }
-
-  if grip.has_only_left(grab, thumb) and grip.has_reached_an_end(thumb) {
-    // The end's own pixel still stands for that end.
-    back = Grip { ..grip, pixel: end }
-    prove end == grab or back.has_reached_an_end(thumb)
-  }
 }

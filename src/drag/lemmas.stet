@@ -1,7 +1,9 @@
-// Facts about a drag's speeds that its proofs rely on. None of this runs.
+// Facts that the proofs of a drag rely on. None of this runs.
 
+import ../layout { Coordinate }
 import ../scale { Position, Scale, thumb_keeps_gap }
 import ../thumb { Thumb }
+import ./grip { Grip }
 import ./rules { is_no_jump, is_slow_enough, keeps_up, pixels_to_cross, precise_scroll }
 import ./speed { Distance, Precision, dragged }
 
@@ -262,5 +264,28 @@ pub proof fn drag_covers(scale: Scale, offset: Position, distance: Distance, pos
   // Going forward, it's less than half a position before it.
   if distance > 0 and start + distance < travel {
     prove 2 * end * travel > 2 * last * (start + distance) - travel
+  }
+}
+
+// A pointer that's only been dragged beyond an end gets back to that end before it gets to its grab
+// or passes the thumb.
+pub proof fn end_is_on_way_back(grip: Grip, grab: Coordinate, thumb: Thumb) {
+  require grip.anchor.offset <= thumb.scale.max_offset()
+
+  spec end = grip.pixel_for(thumb)
+
+  claim if grip.has_only_left(grab, thumb) and grip.has_reached_an_end(thumb) {
+    grip.moved_to(end, grip.precision).has_only_left(grab, thumb)
+      and if grip.pixel > grab {
+        max(grab, thumb.first_pixel()) <= end <= grip.pixel
+      } else {
+        grip.pixel <= end <= min(grab, thumb.last_pixel())
+      }
+  }
+
+  if grip.has_only_left(grab, thumb) and grip.has_reached_an_end(thumb) {
+    // The end's own pixel still stands for that end.
+    back = grip.moved_to(end, grip.precision)
+    prove end == grab or back.has_reached_an_end(thumb)
   }
 }
