@@ -134,6 +134,8 @@ fn Grip.move_at_own_speed(edit self, thumb: Thumb, pixel: Coordinate) -> Positio
 fn Grip.follow_anchor(edit self, thumb: Thumb, pixel: Coordinate) -> Position {
   require @anchor.offset <= thumb.scale.max_offset()
 
+  claim @precision > 0 or (old self).kept_up(thumb, pixel, result)
+
   spec scale = thumb.scale
   spec from = @pixel - @anchor.pixel
   spec to = pixel - @anchor.pixel
@@ -151,8 +153,15 @@ fn Grip.follow_anchor(edit self, thumb: Thumb, pixel: Coordinate) -> Position {
 // so that it gets there with the pointer.
 fn Grip.return_to_grab(edit self, thumb: Thumb, pixel: Coordinate) -> Position {
   require max(@anchor.offset, @grab.offset) <= thumb.scale.max_offset()
+  proved require pixel != @pixel and @is_returning_to_grab(thumb, pixel)
+
+  claim (old self).kept_up(thumb, pixel, result)
 
   if pixel == @grab.pixel { @anchor = @grab }
+
+  // Both anchors put the thumb on the same pixels, so that adds no slack.
+  prove @slack(thumb, pixel > @pixel) <= (old self).slack(thumb, pixel > @pixel)
+
   if not @is_thumb_lagging(thumb, pixel) { return @follow_anchor(thumb, pixel) }
   spec from = @pixel - @anchor.pixel
   distance = pixel - @pixel
@@ -171,6 +180,18 @@ fn Grip.keep_lag(edit self, thumb: Thumb, pixel: Coordinate) -> Position {
 
 // A precision drag starts afresh from a lagging thumb.
 fn Grip.forget_lag(edit self, thumb: Thumb, pixel: Coordinate) -> Position {
+  spec scale = thumb.scale
+  spec distance = pixel - old @pixel
+
+  require @anchor.offset <= thumb.scale.max_offset()
+  proved require @precision > 0 and pixel != @pixel and @is_thumb_lagging(thumb, pixel)
+
+  claim result <= scale.max_offset() and @anchor.offset <= scale.max_offset()
+  claim @pixel == pixel and @precision == old @precision
+  claim (result - thumb.offset) * distance.sign() > 0
+  claim is_slow_enough(scale, @precision, distance, result - thumb.offset)
+  claim is_no_jump(scale, distance, thumb.offset, result)
+
   way = (pixel - @pixel).sign()
   @regrab(@pixel, thumb.offset)
   offset = @follow_anchor(thumb, pixel)
@@ -178,6 +199,7 @@ fn Grip.forget_lag(edit self, thumb: Thumb, pixel: Coordinate) -> Position {
 
   // One position of the lag is kept, or else a slow drag would stall whenever growth finished one.
   @regrab(pixel, thumb.offset + way)
+  proof lemmas.precision_is_no_jump(scale, @precision, distance, thumb.offset, @anchor.offset)
   @anchor.offset
 }
 
