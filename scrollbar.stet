@@ -12,10 +12,11 @@ import ./src/drag/rules { is_no_jump, is_slow_enough, keeps_up }
 import ./src/drag/speed { Precision }
 import ./src/edits { Batch, are_in_order, are_within, growth, is_removed, moved }
 import ./src/layout { Layout }
-import ./src/markers {
-  Markers, all_fit, are_apart, distance_from, have_moved, is_preferred, on_kept, on_removed,
-  stands_for_members,
-}
+import ./src/markers { Markers, all_fit, have_moved, on_kept, on_removed }
+import ./src/markers/clusters { drawn_clusters }
+import ./src/markers/hits { cluster_near }
+import ./src/markers/pixels
+import ./src/markers/cluster_rules { are_apart, distance_from, is_preferred, stands_for_members }
 import ./src/paging { Direction, Paging, page_toward }
 import ./src/scale { Scale }
 import ./src/thumb { Thumb }
@@ -23,7 +24,7 @@ import ./src/thumb { Thumb }
 pub type Axis = layout.Axis
 pub type BadBounds = layout.BadBounds
 pub type BadEdits = edits.BadEdits
-pub type Cluster = markers.Cluster
+pub type Cluster = pixels.Cluster
 pub type Coordinate = layout.Coordinate
 pub type Edit = edits.Edit
 pub type Extent = scale.Extent
@@ -308,7 +309,7 @@ pub fn Scrollbar.clusters(self) -> List<Cluster> {
     }
   }
 
-  @markers.clusters(@scale, @layout)
+  drawn_clusters(@markers, @scale, @layout)
 }
 
 // What a press at this point would land on. Use it for cursors and tooltips.
@@ -349,7 +350,7 @@ pub fn Scrollbar.hit(self, x: Coordinate, y: Coordinate) -> Hit {
     }
     :markers => {
       pixel = @layout.track_pixel(coordinate)
-      near = @markers.cluster_near(pixel, @options.marker_reach, @scale, @layout)
+      near = cluster_near(@markers, pixel, @options.marker_reach, @scale, @layout)
       :cluster(near else return :nothing)
     }
   }

@@ -3,8 +3,8 @@
 // The most urgent goes first, and takes in just those that overlap it. Combining every chain of
 // overlaps instead would turn a crowded lane into a single rectangle.
 
-import ./layout { Coordinate }
-import ./scale { Extent }
+import ../layout { Coordinate }
+import ../scale { Extent }
 
 // A rectangle that could be drawn. They all have the same length.
 pub data Candidate { start: Coordinate, priority: Int }
