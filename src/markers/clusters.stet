@@ -4,7 +4,7 @@ import ../layout { Layout }
 import ../markers { Markers }
 import ../scale { Scale }
 import ./overlap { Candidate, choose_leaders }
-import ./pixels { Cluster, clusters_by_pixel, start_of }
+import ./pixels { Cluster, pixel_groups, start_of }
 import ./cluster_rules { are_apart, are_by_pixel, can_stand_for, ends_before, stands_for_members }
 
 pub fn drawn_clusters(markers: Markers, scale: Scale, layout: Layout) -> List<Cluster> {
@@ -12,7 +12,7 @@ pub fn drawn_clusters(markers: Markers, scale: Scale, layout: Layout) -> List<Cl
   claim every cluster in result { stands_for_members(cluster, scale, layout) }
   claim are_apart(result, layout)
 
-  by_pixel = clusters_by_pixel(markers, scale, layout)
+  by_pixel = pixel_groups(markers, scale, layout)
   if scale.marker_length() == 1 { return by_pixel }
   combine_overlaps(markers, by_pixel, scale, layout)
 }

@@ -1,11 +1,16 @@
 // Finds the cluster that a press in the lane lands on.
+//
+// There are two searches, and both are needed. Whether a long marker is drawn can depend on a chain
+// of overlaps across the whole lane, so that search has to list every cluster. It would be right
+// for short markers too, but with a million of them it takes milliseconds, where looking at the
+// pixel's two neighbors takes microseconds.
 
 import ../layout { Coordinate, Layout }
 import ../markers { Markers }
 import ../scale { Scale }
 import ./clusters { drawn_clusters }
 import ./overlap { rank }
-import ./pixels { Cluster, cluster_of, count_before, start_of }
+import ./pixels { Cluster, pixel_group, count_before, start_of }
 import ./cluster_rules { distance_from, is_preferred, pixel_of }
 
 // The cluster nearest to a pixel, if it's within reach. Of two as near, it's the more urgent.
@@ -27,16 +32,63 @@ pub fn cluster_near(
     }
   }
 
-  // Whether a long marker is drawn can depend on a chain of overlaps across the whole lane.
-  if scale.marker_length() > 1 {
-    drawn = drawn_clusters(markers, scale, layout)
-    return drawn[try find_nearest(drawn, pixel, reach, scale)]
+  if scale.marker_length() == 1 {
+    search_neighbors(markers, pixel, reach, scale, layout)
+  } else {
+    search_whole_lane(markers, pixel, reach, scale, layout)
+  }
+}
+
+// The search for long markers, which lists every cluster.
+fn search_whole_lane(
+  markers: Markers,
+  pixel: Coordinate,
+  reach: Size,
+  scale: Scale,
+  layout: Layout,
+) -> Cluster? {
+  drawn = drawn_clusters(markers, scale, layout)
+  drawn[try find_nearest(drawn, pixel, reach, scale)]
+}
+
+// Which of these clusters is the nearest within reach, then the more urgent, and then the earlier.
+fn find_nearest(clusters: [Cluster], pixel: Coordinate, reach: Size, scale: Scale) -> Int? {
+  best =
+    try clusters.find_min_by(cluster => (miss(cluster, pixel, scale), rank(cluster.shown.priority)))
+  if miss(clusters[best], pixel, scale) <= reach { best } else { none }
+}
+
+// How far a pixel is from the nearest one of a cluster's rectangle.
+fn miss(cluster: Cluster, pixel: Coordinate, scale: Scale) -> Int {
+  start = start_of(cluster.shown, scale)
+  (pixel - pixel.clamp(start, start + scale.marker_length() - 1)).abs()
+}
+
+// The search for markers of one pixel, which reads at most two clusters.
+fn search_neighbors(
+  markers: Markers,
+  pixel: Coordinate,
+  reach: Size,
+  scale: Scale,
+  layout: Layout,
+) -> Cluster? {
+  proved require scale.marker_length() == 1
+
+  claim if result is some(found) {
+    drawn_clusters(markers, scale, layout).has(found)
+      and distance_from(found, pixel, layout) <= reach
+  }
+
+  claim every other in drawn_clusters(markers, scale, layout) {
+    if distance_from(other, pixel, layout) <= reach {
+      result is some(found) and (found == other or is_preferred(found, other, pixel, layout))
+    }
   }
 
   // Only the markers on either side of the pixel can be in the nearest cluster.
   next = count_before(markers, pixel, scale)
-  before = cluster_in_reach(markers, next - 1, pixel, reach, scale, layout)
-  after = cluster_in_reach(markers, next, pixel, reach, scale, layout)
+  before = group_in_reach(markers, next - 1, pixel, reach, scale, layout)
+  after = group_in_reach(markers, next, pixel, reach, scale, layout)
 
   // Every rectangle is one pixel, those two are drawn, and no other lies between them.
   prove every other in drawn_clusters(markers, scale, layout) {
@@ -72,8 +124,8 @@ pub fn cluster_near(
   if late.shown.priority > early.shown.priority { late } else { early }
 }
 
-// The cluster of the marker at an index, and its distance from a pixel, if that's within reach.
-fn cluster_in_reach(
+// The group of the marker at an index, and its distance from a pixel, if that's within reach.
+fn group_in_reach(
   markers: Markers,
   index: Int,
   pixel: Coordinate,
@@ -84,18 +136,5 @@ fn cluster_in_reach(
   marker = try markers.in_order.get(index)
   distance = (scale.marker_pixel(marker.position) - pixel).abs()
   if distance > reach { return none }
-  (distance, cluster_of(markers, marker, scale, layout))
-}
-
-// Which of these clusters is the nearest within reach, then the more urgent, and then the earlier.
-fn find_nearest(clusters: [Cluster], pixel: Coordinate, reach: Size, scale: Scale) -> Int? {
-  best =
-    try clusters.find_min_by(cluster => (miss(cluster, pixel, scale), rank(cluster.shown.priority)))
-  if miss(clusters[best], pixel, scale) <= reach { best } else { none }
-}
-
-// How far a pixel is from the nearest one of a cluster's rectangle.
-fn miss(cluster: Cluster, pixel: Coordinate, scale: Scale) -> Int {
-  start = start_of(cluster.shown, scale)
-  (pixel - pixel.clamp(start, start + scale.marker_length() - 1)).abs()
+  (distance, pixel_group(markers, marker, scale, layout))
 }

@@ -1,4 +1,7 @@
-// Groups the markers by their pixel. At the default length, each group is a cluster that's drawn.
+// Groups the markers by their pixel.
+//
+// A group has the shape of a cluster, and at the default length it's drawn as one. But long
+// markers' groups may overlap, and then only `drawn_clusters` says which of them are drawn.
 
 import ../layout { Coordinate, Layout, Rect }
 import ../markers { Marker, Markers, is_in_order }
@@ -14,25 +17,24 @@ pub data Cluster {
   members: [Marker],
 }
 
-// A cluster for each pixel that has markers. Their rectangles may overlap.
-pub fn clusters_by_pixel(markers: Markers, scale: Scale, layout: Layout) -> List<Cluster> {
-  claim result.flat_map(cluster => cluster.members) == markers.in_order
-  claim every cluster in result { stands_for_members(cluster, scale, layout) }
+// A group for each pixel that has markers.
+pub fn pixel_groups(markers: Markers, scale: Scale, layout: Layout) -> List<Cluster> {
+  claim result.flat_map(group => group.members) == markers.in_order
+  claim every group in result { stands_for_members(group, scale, layout) }
   claim are_by_pixel(result, scale)
 
-  // These are just the clusters that `cluster_of` gives.
-  claim every marker in markers.in_order { result.has(cluster_of(markers, marker, scale, layout)) }
-  claim every cluster in result {
-    markers.in_order.has(cluster.shown)
-      and cluster == cluster_of(markers, cluster.shown, scale, layout)
+  // These are just the groups that `pixel_group` gives.
+  claim every marker in markers.in_order { result.has(pixel_group(markers, marker, scale, layout)) }
+  claim every group in result {
+    markers.in_order.has(group.shown) and group == pixel_group(markers, group.shown, scale, layout)
   }
 
-  var clusters = List<Cluster>(), done = 0
+  var groups = List<Cluster>(), done = 0
   while done < markers.in_order.size {
-    // The clusters so far hold just the markers that are done.
-    invariant clusters.flat_map(cluster => cluster.members) == markers.in_order[..done]
+    // The groups so far hold just the markers that are done.
+    invariant groups.flat_map(group => group.members) == markers.in_order[..done]
     invariant if markers.in_order.get(done) is some(next) {
-      every cluster in clusters { pixel_of(cluster, scale) < scale.marker_pixel(next.position) }
+      every group in groups { pixel_of(group, scale) < scale.marker_pixel(next.position) }
     }
 
     invariant if markers.in_order.get(done) is some(next) {
@@ -41,38 +43,38 @@ pub fn clusters_by_pixel(markers: Markers, scale: Scale, layout: Layout) -> List
       }
     }
 
-    // They're what `cluster_of` gives for those markers.
+    // They're what `pixel_group` gives for those markers.
     invariant every i in 0..done {
-      clusters.has(cluster_of(markers, markers.in_order[i], scale, layout))
+      groups.has(pixel_group(markers, markers.in_order[i], scale, layout))
     }
 
     decreases markers.in_order.size - done
 
-    cluster = first_cluster(markers.in_order[done..], scale, layout)
+    group = first_group(markers.in_order[done..], scale, layout)
 
     // No earlier marker is on this pixel.
     prove count_before(markers, scale.marker_pixel(markers.in_order[done].position), scale) == done
 
-    // So a search from any member finds this cluster.
-    prove every i in done..done + cluster.members.size {
-      cluster_of(markers, markers.in_order[i], scale, layout) == cluster
+    // So a search from any member finds this group.
+    prove every i in done..done + group.members.size {
+      pixel_group(markers, markers.in_order[i], scale, layout) == group
     }
 
-    done += cluster.members.size
-    clusters.push(cluster)
+    done += group.members.size
+    groups.push(group)
   }
 
-  clusters
+  groups
 }
 
-// The cluster of those on the same pixel as one of the markers.
-pub fn cluster_of(markers: Markers, marker: Marker, scale: Scale, layout: Layout) -> Cluster {
+// The markers on the same pixel as this one. If they're long, that needn't be a drawn cluster.
+pub fn pixel_group(markers: Markers, marker: Marker, scale: Scale, layout: Layout) -> Cluster {
   proved require markers.in_order.has(marker)
 
   claim pixel_of(result, scale) == scale.marker_pixel(marker.position)
 
   first = count_before(markers, scale.marker_pixel(marker.position), scale)
-  first_cluster(markers.in_order[first..], scale, layout)
+  first_group(markers.in_order[first..], scale, layout)
 }
 
 // How many markers are on earlier pixels than this one.
@@ -84,8 +86,8 @@ pub fn count_before(markers: Markers, pixel: Int, scale: Scale) -> Size {
   markers.in_order.partition_point(marker => scale.marker_pixel(marker.position) < pixel)
 }
 
-// Combines the first of these markers with the others on its pixel.
-fn first_cluster(markers: [Marker], scale: Scale, layout: Layout) -> Cluster {
+// Groups the first of these markers with the others on its pixel.
+fn first_group(markers: [Marker], scale: Scale, layout: Layout) -> Cluster {
   require not markers.is_empty()
   proved require is_in_order(markers)
 
