@@ -55,12 +55,20 @@ pub fn Scale.thumb_start(self, offset: Position) -> Int {
   claim (result == 0) == (offset == 0)
   claim (result == @travel()) == (offset == @max_offset())
 
-  if offset == 0 { return 0 }
-  travel = @travel()
-  if offset == @max_offset() { return travel }
+  if offset == 0 { 0 } else { @thumb_span(offset).0 }
+}
+
+// The thumb's first pixel and its length, which are quicker to work out together.
+pub inline fn Scale.thumb_span(self, offset: Position) -> (Int, Extent) {
+  require offset <= @max_offset()
+
+  length = @thumb_length()
+  travel = @track - length
+  if offset == 0 { return (0, length) }
+  if offset == @max_offset() { return (travel, length) }
 
   // Millions of offsets may round to an end, which is kept for the one that's really there.
-  share_of(travel, offset, @max_offset()).clamp(1, travel - 1)
+  (share_of(travel, offset, @max_offset()).clamp(1, travel - 1), length)
 }
 
 // The offset that puts the thumb's first pixel as near to `pixel` as it can go.

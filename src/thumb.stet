@@ -17,20 +17,27 @@ pub fn Thumb.scrolled_to(self, offset: Position) -> Thumb {
   Thumb { ..self, offset }
 }
 
+// The thumb's first pixel and its last.
+inline fn Thumb.edges(self) -> (Coordinate, Coordinate) {
+  (start, length) = @scale.thumb_span(@offset)
+  (@track_start + start, @track_start + start + (length - 1))
+}
+
 pub fn Thumb.first_pixel(self) -> Coordinate { @track_start + @scale.thumb_start(@offset) }
 
-pub fn Thumb.last_pixel(self) -> Coordinate { @first_pixel() + (@scale.thumb_length() - 1) }
+pub fn Thumb.last_pixel(self) -> Coordinate { @edges().1 }
 
 pub fn Thumb.side_of(self, pixel: Coordinate) -> Side {
-  first = @first_pixel()
-  if pixel < first { :before } else if pixel < first + @scale.thumb_length() { :on } else { :after }
+  (first, last) = @edges()
+  if pixel < first { :before } else if pixel <= last { :on } else { :after }
 }
 
 // The pixel that's `spot` pixels into the thumb, or the nearest one that's on it.
 pub fn Thumb.pixel_at(self, spot: Int) -> Coordinate {
   claim @first_pixel() <= result <= @last_pixel()
 
-  @first_pixel() + spot.clamp(0, @scale.thumb_length() - 1)
+  (first, last) = @edges()
+  first + spot.clamp(0, last - first)
 }
 
 // The furthest that a pointer can go from `pixel`, forward or back, while the thumb waits for it.
