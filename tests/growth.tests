@@ -1,5 +1,5 @@
 import scrollbar { Rect }
-import ./helpers { bar_of, billion, bounds, on_track, precisely }
+import ./helpers { bar_of, billion, bounds, on_track, precisely, round_length }
 
 test "a thumb that's held still keeps its offset as the content grows and the bar moves" {
   var bar = bar_of(billion, offset: 500_000_123)
@@ -72,13 +72,13 @@ test "growth doesn't make a precision drag jump by the pixels that had scrolled 
   var bar = bar_of(200)
   bar.press(on_track(0))
   bar.move(precisely(y))
-  bar.set_content(576_000_050, 50)
+  bar.set_content(round_length, 50)
   bar.move(precisely(y + 1))
   expect bar.offset == offset + 100_000
 }
 
 test "nor does a turn of the wheel, when the pointer is beyond the start" {
-  var bar = bar_of(576_000_050)
+  var bar = bar_of(round_length)
   bar.press(on_track(0))
   bar.move(precisely(-300))
   bar.scroll_to(90_000_000)

@@ -2,6 +2,13 @@ import scrollbar { Coordinate, Edit, Marker, Pointer, Position, Rect, Scrollbar 
 
 pub const billion = 1_000_000_000
 
+// In the view of `bar_of`, this has 576 million offsets, and the thumb travels 576 pixels. So a
+// pixel is just a million positions in an ordinary drag, and 100,000 in a precise one.
+pub const round_length = 576_000_050
+
+// Small numbers make ties and shared pixels common.
+pub type Small = Int where 0 <= it <= 40
+
 // The track is from x = 0 to 9, and the marker lane from 10 to 15.
 pub const bounds = Rect { x: 0, y: 0, width: 16, height: 600 }
 

@@ -5,7 +5,7 @@ import sim
 import tasks
 import ./helpers { billion, bounds, change }
 
-fn marked(options: Options, position: Position = 750_000_000) -> Scrollbar {
+fn bar_with_marker(options: Options, position: Position = 750_000_000) -> Scrollbar {
   var bar = Scrollbar(bounds, billion, 50, options)
   bar.add_markers([Marker { position, priority: 1 }])
   bar
@@ -16,19 +16,19 @@ fn rects(bar: Scrollbar) -> List<Rect> { bar.clusters().map(cluster => cluster.r
 fn in_lane(y: Int, height: Int) -> Rect { Rect { x: 10, y, width: 6, height } }
 
 test "a marker grows evenly, with any spare pixel toward the end" {
-  expect rects(marked(Options {})) == [in_lane(450, 1)]
+  expect rects(bar_with_marker(Options {})) == [in_lane(450, 1)]
   (marker_length, y) = each((2, 450), (4, 449), (5, 448))
-  expect rects(marked(Options { marker_length })) == [in_lane(y, marker_length)]
+  expect rects(bar_with_marker(Options { marker_length })) == [in_lane(y, marker_length)]
 }
 
 test "a marker at an end slides back into the lane" {
   (position, y) = each((0, 0), (2_000_000, 0), (billion - 1, 595), (2 * billion, 595))
-  expect rects(marked(Options { marker_length: 5 }, position)) == [in_lane(y, 5)]
+  expect rects(bar_with_marker(Options { marker_length: 5 }, position)) == [in_lane(y, 5)]
 }
 
 test "a press on a long marker, or within reach of its nearest pixel, centers it" {
   (marker_reach, first, last) = each((3, 445, 455), (0, 448, 452))
-  var bar = marked(Options { marker_length: 5, marker_reach })
+  var bar = bar_with_marker(Options { marker_length: 5, marker_reach })
   y = each(444..=456)
   bar.press(Pointer { x: 12, y, time: 0s })
   if first <= y <= last {
@@ -39,7 +39,7 @@ test "a press on a long marker, or within reach of its nearest pixel, centers it
 }
 
 test "a long cluster shows its most urgent member" {
-  var bar = marked(Options { marker_length: 5 })
+  var bar = bar_with_marker(Options { marker_length: 5 })
   bar.add_markers([
     Marker { position: 250_000_000, priority: 1 },
     Marker { position: 750_000_900, priority: 9 },
@@ -60,7 +60,7 @@ test "on a horizontal bar, a marker's length is its width" {
 }
 
 test "a marker keeps its length through growth, edits and new bounds" {
-  var bar = marked(Options { marker_length: 5 })
+  var bar = bar_with_marker(Options { marker_length: 5 })
   bar.set_content(2 * billion, 50)
   expect rects(bar) == [in_lane(223, 5)]
   bar.apply_edits([change(0, 0, billion)])
@@ -72,7 +72,7 @@ test "a marker keeps its length through growth, edits and new bounds" {
 }
 
 test "a marker that's longer than the lane fills it, and leaves the track alone" {
-  var bar = marked(Options { marker_length: each(600, 5000, 0x7fff_ffff) })
+  var bar = bar_with_marker(Options { marker_length: each(600, 5000, 0x7fff_ffff) })
   expect rects(bar) == [in_lane(0, 600)]
   expect bar.thumb() == Rect { x: 0, y: 0, width: 10, height: 24 }
   bar.press(Pointer { x: 4, y: 300, time: 0s })

@@ -6,7 +6,7 @@ fn marker(id: Int, position: Position, priority: Int = 0) -> Marker {
 }
 
 // Each cluster's pixel, the id that it shows, and its members' ids.
-fn drawn(bar: Scrollbar) -> List<Text> {
+fn drawn_ids(bar: Scrollbar) -> List<Text> {
   bar.clusters().map(cluster => {
     "{cluster.rect.y}: {cluster.shown.id} of {cluster.members.map(member => member.id)}"
   })
@@ -17,48 +17,48 @@ test "markers that share a pixel are combined, and the most urgent is shown" {
   expect bar.clusters().is_empty()
   bar.add_markers([marker(1, 599_999_999), marker(2, 999_999, priority: 5), marker(3, 1_000_000)])
   bar.add_markers([marker(4, 0, priority: -1)])
-  expect drawn(bar) == ["0: 2 of [4, 2]", "1: 3 of [3]", "599: 1 of [1]"]
+  expect drawn_ids(bar) == ["0: 2 of [4, 2]", "1: 3 of [3]", "599: 1 of [1]"]
 }
 
 test "a tie goes to the earlier position, and then to the marker that was added first" {
   var bar = bar_of(billion)
   bar.add_markers([marker(1, 9), marker(2, 5), marker(3, 5)])
   bar.add_markers([marker(4, 5)])
-  expect drawn(bar) == ["0: 2 of [2, 3, 4, 1]"]
+  expect drawn_ids(bar) == ["0: 2 of [2, 3, 4, 1]"]
 }
 
 test "clusters merge as the content grows" {
   var bar = bar_of(600)
   bar.add_markers([marker(1, 100), marker(2, 101, priority: 1)])
-  expect drawn(bar) == ["100: 1 of [1]", "101: 2 of [2]"]
+  expect drawn_ids(bar) == ["100: 1 of [1]", "101: 2 of [2]"]
   bar.set_content(1200, 50)
-  expect drawn(bar) == ["50: 2 of [1, 2]"]
+  expect drawn_ids(bar) == ["50: 2 of [1, 2]"]
 }
 
 test "a marker beyond the content waits on the last pixel" {
   var bar = bar_of(each(0, 600))
   bar.add_markers([marker(1, 600), marker(2, Int.max_value())])
-  expect drawn(bar) == ["599: 1 of [1, 2]"]
+  expect drawn_ids(bar) == ["599: 1 of [1, 2]"]
   bar.set_content(1200, 50)
-  expect drawn(bar) == ["300: 1 of [1]", "599: 2 of [2]"]
+  expect drawn_ids(bar) == ["300: 1 of [1]", "599: 2 of [2]"]
 }
 
 test "a marker beyond the content is shown in place of a real one, until it's removed" {
   var bar = bar_of(billion)
   bar.add_markers([marker(1, 900_000_000, priority: 9), marker(2, 999, priority: 1)])
   bar.set_content(1000, 50)
-  expect drawn(bar) == ["599: 1 of [2, 1]"]
+  expect drawn_ids(bar) == ["599: 1 of [2, 1]"]
   bar.press(Pointer { x: 12, y: 599, time: 0s })
   expect bar.offset == 950
   bar.retain_markers(kept => kept.position < 1000)
-  expect drawn(bar) == ["599: 2 of [2]"]
+  expect drawn_ids(bar) == ["599: 2 of [2]"]
 }
 
 test "removing the shown marker reveals the next most urgent" {
   var bar = bar_of(billion)
   bar.add_markers([marker(1, 1, priority: 1), marker(2, 2, priority: 3), marker(3, 3, priority: 2)])
   bar.retain_markers(kept => kept.id != 2)
-  expect drawn(bar) == ["0: 3 of [1, 3]"]
+  expect drawn_ids(bar) == ["0: 3 of [1, 3]"]
 }
 
 test "clusters are drawn beside the track" {

@@ -1,10 +1,7 @@
 // Compares the scrollbar with slow, plain readings of its rules.
 
 import scrollbar { Coordinate, Edit, Marker, Options, Pointer, Position, Rect, Scrollbar }
-import ./helpers { bounds, change, markers_of, on_track }
-
-// Small numbers make ties and shared pixels common.
-type Small = Int where 0 <= it <= 40
+import ./helpers { Small, bounds, change, markers_of, on_track }
 
 fn short_bar(track: Int, length: Position, visible: Position, min_thumb: Int = 1) -> Scrollbar {
   Scrollbar(Rect { ..bounds, height: track }, length, visible, Options { min_thumb })

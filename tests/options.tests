@@ -1,7 +1,7 @@
 // Each option, with a value on either side of its default.
 
 import scrollbar { Marker, Options, Rect, Scrollbar }
-import ./helpers { billion, bounds, on_track, precisely }
+import ./helpers { billion, bounds, on_track, precisely, round_length }
 
 test "min_thumb is the thumb's least length" {
   min_thumb = each(5, 70)
@@ -40,8 +40,7 @@ test "precision_step is how far aside each slower speed starts" {
     (3 * precision_step, 100),
   )
 
-  // An ordinary drag would cover a million positions with each pixel.
-  var bar = Scrollbar(bounds, 576_000_050, 50, Options { precision_step })
+  var bar = Scrollbar(bounds, round_length, 50, Options { precision_step })
   bar.press(on_track(5))
   bar.move(precisely(6, x: each(-aside, 15 + aside)))
   expect bar.offset == speed

@@ -2,7 +2,7 @@
 // These show that any other bar behaves as that one does.
 
 import scrollbar { Axis, Marker, Options, Pointer, Rect, Scrollbar }
-import ./helpers { billion }
+import ./helpers { Small, billion, round_length }
 
 test "a cluster can be clicked on a bar that doesn't start at 0" {
   (axis, bounds) = each(
@@ -22,7 +22,7 @@ test "a cluster can be clicked on a bar that doesn't start at 0" {
 test "a horizontal precision drag slows as the pointer moves above or below the bar" {
   (y, speed) = each((269, 100_000), (268, 10_000), (346, 100_000), (347, 10_000), (900, 1))
   wide = Rect { x: 100, y: 300, width: 600, height: 16 }
-  var bar = Scrollbar(wide, 576_000_050, 50, Options { axis: :horizontal })
+  var bar = Scrollbar(wide, round_length, 50, Options { axis: :horizontal })
   bar.press(Pointer { x: 105, y: 305, time: 0s })
   bar.move(Pointer { x: 108, y, time: 1s, is_precise: true })
   expect bar.offset == 3 * speed
@@ -43,7 +43,6 @@ fn Placement.pointer(self, pointer: Pointer) -> Pointer {
   Pointer { ..pointer, x: placed.x, y: placed.y }
 }
 
-type Small = Int where 0 <= it <= 40
 data Move { x: i8, y: i8, is_precise: Bool, after_ms: u8 }
 
 test "a bar that's moved or turned does just the same, wherever it's pressed" (

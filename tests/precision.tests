@@ -1,7 +1,4 @@
-import ./helpers { bar_of, billion, on_track, precisely }
-
-// The thumb travels 576 pixels, so an ordinary drag covers a million positions with each.
-const length = 576_000_050
+import ./helpers { bar_of, billion, on_track, precisely, round_length }
 
 test "each step to the side is ten times slower, down to a position a pixel" {
   (x, speed) = each(
@@ -15,14 +12,14 @@ test "each step to the side is ten times slower, down to a position a pixel" {
     (-2_000_000_000, 1),
   )
 
-  var bar = bar_of(length)
+  var bar = bar_of(round_length)
   bar.press(on_track(5))
   bar.move(precisely(8, x))
   expect bar.offset == 3 * speed
 }
 
 test "changing speed doesn't make the content jump" {
-  var bar = bar_of(length)
+  var bar = bar_of(round_length)
   bar.press(on_track(5))
   bar.move(on_track(105))
   bar.move(precisely(105))
@@ -63,7 +60,7 @@ test "any of a billion lines can be reached with at most ten pixels at each prec
 
 test "a precision drag waits for a pointer that's beyond the end, as an ordinary one does" {
   // The thumb is at the end when the pointer is at `end`, and the next 30 pixels scroll `scrolled`.
-  (content, end, scrolled) = each((length, 576, 3_000_000), (200, 450, 1))
+  (content, end, scrolled) = each((round_length, 576, 3_000_000), (200, 450, 1))
   var bar = bar_of(content)
   bar.press(on_track(0))
   bar.move(on_track(700))
@@ -147,7 +144,7 @@ test "after any drag, a stroke of many moves is no longer with precision than wi
 }
 
 test "a precision drag still waits if the pointer first goes further beyond the end" {
-  var bar = bar_of(length)
+  var bar = bar_of(round_length)
   bar.press(on_track(0))
   bar.move(on_track(700))
   bar.move(precisely(701))
@@ -185,7 +182,7 @@ test "while its speed stays the same, a precision drag's path makes no differenc
     (200, 0, 4500),
     (2000, 0, 5760),
     (20_000, 32, 19_950),
-    (length, 160, 576_000_000),
+    (round_length, 160, 576_000_000),
   )
 
   var bar = bar_of(content, offset: 2), distance = 0

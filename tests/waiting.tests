@@ -1,7 +1,7 @@
 // The thumb's wait for a pointer that has gone beyond an end.
 
 import scrollbar { Options, Pointer, Rect, Scrollbar }
-import ./helpers { bar_of, billion, bounds, change, on_track, precisely }
+import ./helpers { bar_of, billion, bounds, change, on_track, precisely, round_length }
 
 test "after history loads in a short chat, the thumb goes with the pointer to the end" {
   var bar = bar_of(100, offset: 50)
@@ -226,7 +226,7 @@ test "a precision drag that has gone on into new content along the bar can turn 
   var bar = bar_of(100, offset: 50)
   bar.press(on_track(310))
   bar.move(precisely(320))
-  bar.set_content(576_000_050, 50)
+  bar.set_content(round_length, 50)
   bar.move(precisely(500))
   bar.move(precisely(499))
   expect bar.offset == 50 + 179 * 100_000
@@ -306,13 +306,13 @@ test "a precision drag doesn't wait for a spot that the thumb has shrunk away fr
   var bar = bar_of(100)
   bar.press(on_track(290))
   bar.move(precisely(-50))
-  bar.set_content(576_000_050, 50)
+  bar.set_content(round_length, 50)
   bar.move(precisely(24))
   expect bar.offset == 100_000
 }
 
 test "a pointer that's off the bar is still beyond the end once it has scrolled on precisely" {
-  var bar = bar_of(576_000_050, offset: 576_000_000)
+  var bar = bar_of(round_length, offset: 576_000_000)
   bar.press(on_track(590))
   bar.move(precisely(700))
   bar.set_content(1_152_000_050, 50)
