@@ -60,7 +60,7 @@ test "a refusal says what's wrong with the batch" {
   expect "{BadEdits.too_large}" == "the edits would take the length or a marker beyond 2^63 - 1"
 }
 
-test "only the final length has to fit" {
+test "only a batch's final length has to fit in 63 bits" {
   var bar = bar_of(most)
   expect bar.apply_edits([change(0, 0, 5)]) fails :too_large
   bar.apply_edits([change(0, 0, 5), change(100, 5, 0)])

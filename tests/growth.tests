@@ -77,7 +77,7 @@ test "growth doesn't make a precision drag jump by the pixels that had scrolled 
   expect bar.offset == offset + 100_000
 }
 
-test "nor does a turn of the wheel, when the pointer is beyond the start" {
+test "a turn of the wheel doesn't make a precision drag that's beyond the start jump" {
   var bar = bar_of(round_length)
   bar.press(on_track(0))
   bar.move(precisely(-300))

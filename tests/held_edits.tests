@@ -10,7 +10,7 @@ test "a pointer that hasn't moved scrolls nothing after an edit" {
   expect bar.offset == 499_999_000
 }
 
-test "a drag carries on from the view's new place" {
+test "after an edit, a drag carries on from the view's new place" {
   var bar = bar_of(billion)
   bar.press(on_track(0))
   bar.move(on_track(288))
@@ -47,7 +47,7 @@ test "a precision drag keeps going in a log that's edited at every event" {
   expect bar.offset == 499_999_600
 }
 
-test "in a short log too, it keeps at least half of its speed" {
+test "in a short log that's edited at every event, a precision drag keeps half of its speed" {
   (dropped, loaded, added) = each((1, 0, 1), (1, 0, 3), (0, 1, 0), (0, 15, 0))
   (way, is_one_batch) = (each(-1, 1), each(true, false))
   for first_length in 300..=12_000 by 100 {

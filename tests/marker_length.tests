@@ -84,7 +84,7 @@ fn panics_with(min_thumb: Int = 1, marker_length: Int = 1) -> Bool {
   false
 }
 
-test "a length that's out of range panics, as min_thumb does" {
+test "a marker_length that's out of range panics, as min_thumb does" {
   sim.allow_panics(2)
   (size, is_bad) = each((-1, true), (0, true), (1, false), (0x7fff_ffff, false), (1 << 31, true))
   expect panics_with(min_thumb: size) == is_bad and panics_with(marker_length: size) == is_bad

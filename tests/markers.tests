@@ -20,7 +20,7 @@ test "markers that share a pixel are combined, and the most urgent is shown" {
   expect drawn_ids(bar) == ["0: 2 of [4, 2]", "1: 3 of [3]", "599: 1 of [1]"]
 }
 
-test "a tie goes to the earlier position, and then to the marker that was added first" {
+test "of equally urgent markers, a cluster shows the earliest, and then the first that was added" {
   var bar = bar_of(billion)
   bar.add_markers([marker(1, 9), marker(2, 5), marker(3, 5)])
   bar.add_markers([marker(4, 5)])

@@ -26,7 +26,7 @@ test "on every small bar, a held press stops where turning pages by hand would" 
   }
 }
 
-test "how often the caller ticks makes no difference" (length: u16, gaps: List<u8>) {
+test "how often the caller ticks makes no difference to paging" (length: u16, gaps: List<u8>) {
   var often = short_bar(600, length, 7), now = 0s
   often.press(on_track(400))
   var once = copy often
@@ -64,13 +64,16 @@ test "clusters and hits agree with a plain list of markers" (steps: List<MarkerS
   expect_like_plain_markers(steps, Options {})
 }
 
-test "and so do those of longer markers" (steps: List<MarkerStep>, reach: Small) {
+test "long markers' clusters and hits agree with a plain list of markers" (
+  steps: List<MarkerStep>,
+  reach: Small,
+) {
   for marker_length in [2, 3, 4, 9] {
     expect_like_plain_markers(steps, Options { marker_length, marker_reach: reach % 5 })
   }
 }
 
-test "and those of every way to mark a short lane" {
+test "every way to put long markers on a short lane agrees with a plain list of markers" {
   options = Options { marker_length: each(2..=4), marker_reach: 1 }
   marks = [each(0..4), each(0..4), each(0..4), each(0..4), each(0..4), each(0..4)]
   var pairs = List<(Small, Small)>()
@@ -207,7 +210,10 @@ test "every small batch agrees with editing a list of lines" {
   }
 }
 
-test "and so does a long one" (sizes: List<(Small, Small, Small)>, rest: Small) {
+test "a long batch agrees with editing a list of lines" (
+  sizes: List<(Small, Small, Small)>,
+  rest: Small,
+) {
   var changes = List<Edit>(), end = 0
   for (gap, removed, inserted) in sizes {
     changes.push(change(end + gap % 4, removed % 4, inserted % 4))

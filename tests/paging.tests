@@ -24,7 +24,7 @@ test "paging stops as soon as the thumb is under the pointer" {
   expect bar.offset == stop and bar.hit(5, y) is :thumb
 }
 
-test "it follows a pointer that moves on, at its usual pace, and never turns back" {
+test "paging follows a pointer that moves on, at its usual pace, and never turns back" {
   var bar = bar_of(1000)
   bar.press(on_track(100))
   bar.move(on_track(400, 10s))
@@ -37,7 +37,7 @@ test "it follows a pointer that moves on, at its usual pace, and never turns bac
   expect bar.offset == 950
 }
 
-test "it starts again if growth takes the thumb away from the pointer" {
+test "paging starts again if growth takes the thumb away from the pointer" {
   var bar = bar_of(1000)
   bar.press(on_track(300))
   bar.tick(10s)

@@ -17,7 +17,7 @@ test "a wobble keeps my place if a line arrives during it" {
   expect bar.offset == 500_800_000
 }
 
-test "and if a line arrives before each move" {
+test "a wobble keeps my place if a line arrives before each move" {
   var bar = bar_of(billion, offset: 500_800_000)
   bar.press(on_track(300))
   for moves in 1..=20 {
@@ -64,7 +64,7 @@ test "after any drag, growth that didn't show hasn't cost me my place at the gra
   }
 }
 
-test "nor on a small bar, where growth changes which position a pixel rounds to" {
+test "on a small bar, growth that changes a pixel's position doesn't cost me my place at the grab" {
   (track, length) = (each(20, 40), each(6..45))
   var bar = Scrollbar(Rect { ..bounds, height: track }, length, 1, Options { min_thumb: 6 })
   for offset in 0..length {

@@ -57,7 +57,7 @@ test "the thumb goes with the pointer if the content changes again on the way ba
   expect bar.thumb().y >= 377
 }
 
-test "and if the wheel turns again on the way back" {
+test "the thumb goes with the pointer if the wheel turns again on the way back" {
   var bar = bar_of(1000)
   bar.press(on_track(10))
   bar.move(on_track(9))
@@ -68,7 +68,7 @@ test "and if the wheel turns again on the way back" {
   expect bar.thumb().y >= 271
 }
 
-test "and if the bar moves toward the pointer" {
+test "the thumb goes with the pointer if the bar moves toward it during a wait" {
   var bar = Scrollbar(Rect { ..bounds, y: 100, height: each(500, 600) }, billion, 50)
   bar.press(on_track(110))
   bar.move(on_track(-50))
@@ -77,7 +77,7 @@ test "and if the bar moves toward the pointer" {
   expect bar.thumb().y >= 77
 }
 
-test "and if growth took it from the pointer before they got to the start" {
+test "the thumb goes with the pointer if growth parted them before they got to the start" {
   var bar = bar_of(billion, offset: billion / 2)
   bar.press(on_track(300))
   bar.set_content(2 * billion, 50)
@@ -204,7 +204,7 @@ test "a drift to the side scrolls nothing while the pointer is beyond the start"
   }
 }
 
-test "nor does letting go of Shift, and the drag is ordinary once the pointer is back" {
+test "letting go of Shift beyond the start scrolls nothing until the pointer is back" {
   var bar = bar_of(billion)
   bar.press(on_track(10))
   bar.move(precisely(-200, x: 47))
@@ -214,7 +214,7 @@ test "nor does letting go of Shift, and the drag is ordinary once the pointer is
   }
 }
 
-test "nor does either of them beyond the far end" {
+test "beyond the far end, neither a drift to the side nor letting go of Shift scrolls" {
   var bar = bar_of(billion, offset: 999_999_950)
   bar.press(on_track(590))
   bar.move(precisely(800, x: 47))
@@ -265,7 +265,7 @@ test "at any speeds, the thumb waits until the pointer is back, and then goes at
   expect bar.offset == unmoved.offset
 }
 
-test "whatever else changes too, nothing scrolls back while the pointer stays beyond the bar" (
+test "through any changes and speeds, nothing scrolls back while the pointer is beyond the bar" (
   first: Speed,
   steps: List<(Upset?, u8, Speed)>,
 ) {
@@ -281,7 +281,7 @@ test "whatever else changes too, nothing scrolls back while the pointer stays be
   }
 }
 
-test "a drag that's been ordinary out there keeps its spot after growth, whatever its speed now" {
+test "a drag that's been ordinary beyond an end keeps its spot after growth, at any speed" {
   var bar = bar_of(billion, offset: billion)
   bar.press(on_track(590))
   (out, further) = each((precisely(700), on_track(701)), (on_track(700), precisely(701)))
