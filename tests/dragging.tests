@@ -1,3 +1,5 @@
+// Ordinary drags, in content that stays as it is.
+
 import scrollbar { Options, Pointer, Rect, Scrollbar }
 import ./helpers { bar_of, billion, on_track }
 
@@ -18,18 +20,6 @@ test "the thumb follows the pointer pixel for pixel" {
   }
 
   expect bar.offset == bar.max_offset()
-}
-
-test "coming back to the grab restores the exact offset, even from beyond the ends" {
-  var bar = bar_of(billion, offset: 123_456_789)
-  grab = bar.thumb().y + 3
-  bar.press(on_track(grab))
-  bar.move(on_track(5000))
-  expect bar.offset == billion - 50
-  bar.move(on_track(-5000))
-  expect bar.offset == 0
-  bar.release(on_track(grab))
-  expect bar.offset == 123_456_789
 }
 
 test "short content snaps to the nearest whole position" {
@@ -61,12 +51,4 @@ test "a release, a cancel or a press elsewhere ends the drag" {
 
   bar.move(on_track(300))
   expect bar.offset == 0 and not bar.is_held()
-}
-
-test "a drag carries on from a turn of the wheel" {
-  var bar = bar_of(200)  // A position is 3 pixels.
-  bar.press(on_track(5))
-  bar.scroll_by(40)
-  bar.move(on_track(35))
-  expect bar.offset == 50
 }

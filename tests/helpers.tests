@@ -32,3 +32,11 @@ pub fn change(start: Position, removed: Position, inserted: Position) -> Edit {
 pub fn markers_of(bar: Scrollbar) -> List<Marker> {
   bar.clusters().flat_map(cluster => cluster.members)
 }
+
+// Lengths at which a position is many pixels, a few, a fraction of one, and next to nothing.
+pub table Content | length: Int {
+  tiny            | 53
+  short           | 200
+  long            | 2000
+  enormous        | billion
+}

@@ -86,3 +86,16 @@ test "a release turns the pages that were due, and a cancel or a second press dr
   pressed_again.press(on_track(300, 1s))
   expect pressed_again.offset == 100 and pressed_again.next_tick() == 1400ms
 }
+
+test "paging rests while an edit has the thumb past the pointer, and resumes at its pace" {
+  var bar = bar_of(1000)
+  bar.press(on_track(300))
+  expect bar.offset == 50
+  bar.apply_edits([change(0, 0, 9000)])
+  bar.tick(1000ms)
+  expect bar.offset == 9050
+  bar.apply_edits([change(0, 9000, 0)])
+  expect bar.offset == 50 and bar.next_tick() == 1050ms
+  bar.tick(1050ms)
+  expect bar.offset == 100
+}

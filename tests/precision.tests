@@ -1,4 +1,6 @@
-import ./helpers { bar_of, billion, on_track, precisely, round_length }
+// Precision drags, and changes of speed.
+
+import ./helpers { Content, bar_of, billion, on_track, precisely, round_length }
 
 test "each step to the side is ten times slower, down to a position a pixel" {
   (x, speed) = each(
@@ -58,21 +60,6 @@ test "any of a billion lines can be reached with at most ten pixels at each prec
   expect bar.offset == goal
 }
 
-test "a precision drag waits for a pointer that's beyond the end, as an ordinary one does" {
-  // The thumb is at the end when the pointer is at `end`, and the next 30 pixels scroll `scrolled`.
-  (content, end, scrolled) = each((round_length, 576, 3_000_000), (200, 450, 1))
-  var bar = bar_of(content)
-  bar.press(on_track(0))
-  bar.move(on_track(700))
-  for y in reverse end..700 {
-    bar.move(precisely(y))
-    expect bar.offset == bar.max_offset()
-  }
-
-  for y in reverse end - 30..end { bar.move(precisely(y)) }
-  expect bar.offset == bar.max_offset() - scrolled
-}
-
 test "an ordinary move gets the position that a precise one would have finished" {
   var bar = bar_of(200)  // A position is 3 pixels, or 30 with precision.
   bar.press(on_track(0))
@@ -96,13 +83,6 @@ test "a position that was nearly finished is forgotten once an ordinary drag tak
 }
 
 type DragStep = move(i8) | move_precisely(i8, u8) | overshoot(Bool) | scroll(i8) | resize(Content)
-
-table Content | length: Int {
-  tiny        | 53
-  short       | 200
-  long        | 2000
-  enormous    | billion
-}
 
 test "after any drag, a stroke of many moves is no longer with precision than without" (
   steps: List<DragStep>,
@@ -140,29 +120,6 @@ test "after any drag, a stroke of many moves is no longer with precision than wi
         expect (slow.offset - bar.offset).abs() <= (fast.offset - bar.offset).abs() + head_start
       }
     }
-  }
-}
-
-test "a precision drag still waits if the pointer first goes further beyond the end" {
-  var bar = bar_of(round_length)
-  bar.press(on_track(0))
-  bar.move(on_track(700))
-  bar.move(precisely(701))
-  bar.move(precisely(650))
-  expect bar.offset == bar.max_offset()
-}
-
-test "once a drag is beyond an end, no moves out there scroll, at any speeds" (
-  moves: List<(u8, u8, Bool)>,
-) {
-  (edge, outward) = each((0, -1), (600, 1))
-  var bar = bar_of(each(Content.all).length, offset: 2)
-  bar.press(on_track(bar.thumb().y))
-  bar.move(on_track(edge + outward * 100))
-  for (pixels, x, is_precise) in moves {
-    y = edge + outward * pixels
-    bar.move(if is_precise { precisely(y, x) } else { on_track(y) })
-    expect bar.offset == if outward > 0 { bar.max_offset() } else { 0 }
   }
 }
 

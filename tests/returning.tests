@@ -1,4 +1,4 @@
-// Drags that come back to the grab after the content has grown.
+// Drags that come back to the grab, with or without changes on the way.
 
 import scrollbar { Options, Rect, Scrollbar }
 import ./helpers { bar_of, billion, bounds, change, on_track }
@@ -108,4 +108,42 @@ test "a wobble keeps my place if bounds are refused during it" {
   expect bar.set_bounds(Rect { ..bounds, height: 3 }) fails :too_short
   bar.move(on_track(300))
   expect bar.offset == 500_800_000
+}
+
+test "coming back to the grab restores the exact offset, even from beyond the ends" {
+  var bar = bar_of(billion, offset: 123_456_789)
+  grab = bar.thumb().y + 3
+  bar.press(on_track(grab))
+  bar.move(on_track(5000))
+  expect bar.offset == billion - 50
+  bar.move(on_track(-5000))
+  expect bar.offset == 0
+  bar.release(on_track(grab))
+  expect bar.offset == 123_456_789
+}
+
+test "repeating the same sizes and offset every frame doesn't disturb a drag" {
+  var bar = bar_of(billion, offset: 500_000_123)
+  bar.press(on_track(300))
+  for y in [310, 350, 300] {
+    bar.set_content(billion, 50)
+    bar.set_bounds(bounds)
+    bar.scroll_to(bar.offset)
+    bar.move(on_track(y))
+  }
+
+  expect bar.offset == 500_000_123
+}
+
+test "a batch that's refused or moves nothing doesn't disturb a drag" {
+  var bar = bar_of(billion, offset: 500_000_123)
+  bar.press(on_track(300))
+  for y in [310, 350, 300] {
+    bar.apply_edits([])
+    bar.apply_edits([change(0, 0, 0), change(10, 3, 3)])
+    expect bar.apply_edits([change(0, 9, 0), change(5, 0, 0)]) fails :out_of_order
+    bar.move(on_track(y))
+  }
+
+  expect bar.offset == 500_000_123
 }
