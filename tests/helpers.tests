@@ -1,4 +1,4 @@
-import scrollbar { Coordinate, Edit, Marker, Pointer, Position, Rect, Scrollbar }
+import scrollbar { Coordinate, Edit, Marker, Options, Pointer, Position, Rect, Scrollbar }
 
 pub const billion = 1_000_000_000
 
@@ -39,4 +39,8 @@ pub table Content | length: Int {
   short           | 200
   long            | 2000
   enormous        | billion
+}
+
+pub fn short_bar(track: Int, length: Position, visible: Position, min_thumb: Int = 1) -> Scrollbar {
+  Scrollbar(Rect { ..bounds, height: track }, length, visible, Options { min_thumb })
 }

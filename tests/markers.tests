@@ -1,5 +1,5 @@
 import scrollbar { Marker, Options, Pointer, Position, Rect, Scrollbar }
-import ./helpers { bar_of, billion }
+import ./helpers { bar_of, billion, short_bar }
 
 fn marker(id: Int, position: Position, priority: Int = 0) -> Marker {
   Marker { position, priority, id }
@@ -99,4 +99,23 @@ test "a near miss hits the nearest cluster, or the more urgent of two" {
   expect id_hit(bar, each(96, 116)) is none
   expect [97, 101, 102, 106, 107, 110, 111, 115].filter_map(y => id_hit(bar, y))
     == [1, 1, 2, 2, 3, 3, 4, 4]
+}
+
+test "a marker that's in view is drawn beside the thumb" {
+  length = each(1..40)
+  visible = each(1, 6)
+  var bar = short_bar(each(4, 9, 50), length, visible, each(1, 5))
+  bar.add_markers(List.filled_by(length, position => Marker { position }))
+  for offset in 0..=bar.max_offset() {
+    bar.scroll_to(offset)
+    thumb = bar.thumb()
+
+    // With nearly everything in view, the thumb gives up two pixels so that it can leave the ends.
+    slack = if thumb.height == bar.track().height - 2 { 2 } else { 1 }
+    for cluster in bar.clusters() {
+      if cluster.members.any(member => offset <= member.position < offset + visible) {
+        expect thumb.y - slack <= cluster.rect.y < thumb.y + thumb.height + slack
+      }
+    }
+  }
 }

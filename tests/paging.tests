@@ -1,5 +1,5 @@
 import scrollbar { Options, Pointer, Scrollbar }
-import ./helpers { bar_of, billion, bounds, change, on_track }
+import ./helpers { bar_of, billion, bounds, change, on_track, short_bar }
 
 test "a press turns one page, and repeats after a delay" {
   (y, page) = each((500, 50), (100, -50))
@@ -98,4 +98,36 @@ test "paging rests while an edit has the thumb past the pointer, and resumes at 
   expect bar.offset == 50 and bar.next_tick() == 1050ms
   bar.tick(1050ms)
   expect bar.offset == 100
+}
+
+test "on every small bar, a held press stops where turning pages by hand would" {
+  page = each(1, 2, 7)
+  var bar = short_bar(each(4, 5, 9, 16), each(0..30), page, each(1, 3))
+  for start in 0..=bar.max_offset() {
+    for y in 0..bar.track().height {
+      bar.scroll_to(start)
+      var by_hand = copy bar
+      step = if y < bar.thumb().y { -page } else { page }
+      for _ in 0..30 {
+        if by_hand.hit(5, y) is not :thumb { by_hand.scroll_by(step) }
+      }
+
+      bar.press(on_track(y))
+      bar.release(on_track(y, 1h))
+      expect bar.offset == by_hand.offset and bar.hit(5, y) is :thumb
+    }
+  }
+}
+
+test "how often the caller ticks makes no difference to paging" (length: u16, gaps: List<u8>) {
+  var often = short_bar(600, length, 7), now = 0s
+  often.press(on_track(400))
+  var once = copy often
+  for gap in gaps {
+    now += Duration.from_ms(gap)
+    often.tick(now)
+  }
+
+  once.tick(now)
+  expect often.offset == once.offset and often.next_tick() == once.next_tick()
 }
