@@ -2,6 +2,7 @@
 
 import scrollbar { Options, Pointer, Rect, Scrollbar }
 import ./helpers { Content, bar_of, billion, bounds, change, on_track, precisely, round_length }
+import ./steps { Change, DragStep, Stride, make_change, play }
 
 type Speed = ordinary | precise | finer | finest
 
@@ -39,23 +40,6 @@ fn expect_to_go_when_passed(start: Scrollbar, y: Int, way: Int) {
   for pixels in 1..=max(to_far_edge, 0) + position { bar.move(on_track(y + way * pixels)) }
   expect bar.offset != start.offset
 }
-
-// Something that happens to the view, and not by the pointer.
-type Upset = grow(u16) | load_history(u16) | scroll(i16) | set_length(u16) | set_bounds(i8, u8)
-
-fn upset(edit bar: Scrollbar, how: Upset) {
-  match how {
-    :grow(lines) => bar.set_content(bar.max_offset() + 50 + lines, 50)
-    :load_history(lines) => { bar.apply_edits([change(0, 0, lines)]) }
-    :scroll(distance) => bar.scroll_by(distance)
-    :set_length(length) => bar.set_content(length, 50)
-    :set_bounds(y, less) => bar.set_bounds(Rect { ..bounds, y, height: 600 - Int(less) })
-  }
-}
-
-type Event = upset(Upset) | move(i8, Bool) | fling(i8)
-
-type StepBeyond = move(u8) | inch_on | add_a_line | grow(u32) | scroll(i32)
 
 // The thumb waits at any speed.
 
@@ -250,24 +234,20 @@ test "a log that grows by a line at each event doesn't slide the thumb from unde
   expect bar.thumb().y == 300
 }
 
+// These leave a billion lines' thumb at its least length, and the bar where it is.
+type GrowthOrScroll = Change where it is :grow(_) | :scroll(_, _)
+
 test "whatever happens while the pointer is beyond an end, it comes back to the spot it grabbed" (
-  steps: List<StepBeyond>,
+  steps: List<(GrowthOrScroll?, Stride)>,
 ) {
   // The thumb is held by its eighth pixel, so it's at an end when the pointer is at `end`.
   (end, outward) = each((7, -1), (583, 1))
-  var bar = bar_of(billion, offset: billion / 2), length = billion, y = end + outward * each(1, 90)
+  var bar = bar_of(billion, offset: billion / 2), y = end + outward * each(1, 90)
   bar.press(on_track(bar.thumb().y + 7))
   bar.move(on_track(y))
-  for step in steps {
-    match step {
-      :move(pixels) => y = end + outward * (1 + Int(pixels))
-      :inch_on => y += outward
-      :add_a_line => length += 1
-      :grow(lines) => length += lines
-      :scroll(distance) => bar.scroll_by(distance)
-    }
-
-    bar.set_content(length, 50)
+  for (maybe_change, stride) in steps {
+    if maybe_change is some(how) { make_change(edit bar, how) }
+    y = end + outward * max((y - end) * outward + stride.pixels(), 1)
     before = bar.offset
     bar.move(on_track(y))
     expect (bar.offset - before) * outward >= 0
@@ -331,7 +311,7 @@ test "however far a waiting thumb shrinks, it goes with the pointer from a spot 
 test "however many changes come while the thumb waits, the pointer keeps its spot on it" (
   grabbed: u16,
   beyond: u8,
-  upsets: List<Upset>,
+  changes: List<Change>,
 ) {
   outward = each(-1, 1)
   var bar = bar_of(each(53, 100, 1000, billion), offset: if outward > 0 { billion } else { 0 })
@@ -340,8 +320,8 @@ test "however many changes come while the thumb waits, the pointer keeps its spo
   bar.press(on_track(y))
   y += outward * (1 + Int(beyond))
   bar.move(on_track(y))
-  for how in upsets {
-    upset(edit bar, how)
+  for how in changes {
+    make_change(edit bar, how)
     gap = (y - spot_on_thumb(bar, spot)) * outward
     if gap == 0 { break }  // The thumb has come to the pointer, so the wait is over.
     if gap > 0 {
@@ -411,14 +391,14 @@ test "a pointer that's off the bar is still beyond the end once it has scrolled 
 
 test "through any changes and speeds, nothing scrolls back while the pointer is beyond the bar" (
   first: Speed,
-  steps: List<(Upset?, u8, Speed)>,
+  steps: List<(Change?, u8, Speed)>,
 ) {
-  (edge, outward) = each((-130, -1), (730, 1))  // No upset takes the bar this far.
+  (edge, outward) = each((-130, -1), (730, 1))  // No change takes the bar this far.
   var bar = bar_of(each(53, 200, 2000, billion), offset: if outward > 0 { billion } else { 0 })
   bar.press(on_track(bar.thumb().y + 10))
   bar.move(at_speed(first, edge))
-  for (maybe_upset, pixels, speed) in steps {
-    if maybe_upset is some(how) { upset(edit bar, how) }
+  for (maybe_change, pixels, speed) in steps {
+    if maybe_change is some(how) { make_change(edit bar, how) }
     before = bar.offset
     bar.move(at_speed(speed, edge + outward * pixels))
     expect (bar.offset - before) * outward >= 0
@@ -516,25 +496,28 @@ test "the thumb goes with the pointer if growth parted them before they got to t
 
 test "whatever came before, the thumb goes once an ordinary drag has passed over it" (
   grabbed: u16,
-  events: List<Event>,
+  steps: List<DragStep>,
 ) {
   var bar = bar_of(each(53, 100, 1000, billion), offset: 20)
   var y = bar.thumb().y + Int(grabbed) % bar.thumb().height
   bar.press(on_track(y))
-  for event in events.first_items(20) {
-    match event {
-      :upset(how) => upset(edit bar, how)
-      :move(pixels, is_precise) => {
-        y += pixels
-        bar.move(if is_precise { precisely(y) } else { on_track(y) })
-      }
-      :fling(pixels) => {
-        y += 6 * Int(pixels)
-        bar.move(on_track(y))
-      }
-    }
-
+  for step in steps.first_items(20) {
+    play(edit bar, edit y, step)
     if bar.offset > 0 { expect_to_go_when_passed(bar, y, way: -1) }
     if bar.offset < bar.max_offset() { expect_to_go_when_passed(bar, y, way: 1) }
+  }
+}
+
+test "after a small move and any new length, the thumb goes once a drag has passed over it" {
+  (pixels, speed) = (each(-8..=8), each(Speed.ordinary, :precise))
+  var start = bar_of(100, offset: 20)
+  y = start.thumb().y + pixels
+  start.press(on_track(y - pixels))
+  start.move(at_speed(speed, y))
+  for length in 80..=700 {
+    var bar = copy start
+    bar.set_content(length, 50)
+    expect_to_go_when_passed(bar, y, way: -1)
+    expect_to_go_when_passed(bar, y, way: 1)
   }
 }

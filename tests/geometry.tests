@@ -1,5 +1,6 @@
-import scrollbar { BadBounds, Coordinate, Edit, Options, Pointer, Position, Rect, Scrollbar }
-import ./helpers { Small, bar_of, billion, bounds, on_track, short_bar }
+import scrollbar { BadBounds, Options, Position, Rect, Scrollbar }
+import ./helpers { bar_of, billion, bounds, short_bar }
+import ./steps { Step, play }
 
 test "rectangles are in the caller's coordinates" {
   var bar = Scrollbar(Rect { x: 784, y: 20, width: 16, height: 600 }, length: 200, visible: 50)
@@ -83,45 +84,13 @@ test "a refusal says what's wrong with the bounds" {
   expect "{BadBounds.out_of_range}" == "a scrollbar's bounds have to fit in 32 bits"
 }
 
-type Step =
-  | press(Small)
-  | move(Small, Bool)
-  | fling(Pointer)
-  | release
-  | tick(Duration)
-  | scroll(Int)
-  | set_content(Position, Position)
-  | apply_edits(List<Edit>)
-  | set_bounds(Coordinate, Small)
-
 test "the thumb tells the truth after any events, at any size" (
   length: Position,
   steps: List<Step>,
 ) {
-  var bar = short_bar(40, length, 3, min_thumb: 12)
+  var bar = short_bar(40, length, 3, min_thumb: 12), y = 0
   for step in steps {
-    match step {
-      :press(y) => bar.press(on_track(y))
-      :move(y, is_precise) => bar.move(Pointer { ..on_track(y), is_precise })
-      :fling(pointer) => bar.move(pointer)
-      :release => bar.release(on_track(20))
-      :tick(now) => bar.tick(now)
-      :scroll(distance) => bar.scroll_by(distance)
-      :set_content(new_length, visible) => bar.set_content(new_length, visible)
-      :apply_edits(changes) => {
-        before = (bar.offset, bar.max_offset())
-        _ = bar.apply_edits(changes) catch _ { expect (bar.offset, bar.max_offset()) == before }
-      }
-      :set_bounds(y, extra) => {
-        moved = Rect { ..bounds, y, height: 4 + extra }
-        if moved.y + moved.height <= 1 << 31 {
-          bar.set_bounds(moved)
-        } else {
-          expect bar.set_bounds(moved) fails :out_of_range
-        }
-      }
-    }
-
+    play(edit bar, edit y, step)
     (thumb, track) = (bar.thumb(), bar.track())
     expect bar.offset <= bar.max_offset()
     expect (thumb.y == track.y) == (bar.offset == 0)

@@ -1,6 +1,7 @@
 // Precision drags, and changes of speed.
 
 import ./helpers { Content, bar_of, billion, on_track, precisely, round_length }
+import ./steps { DragStep, play }
 
 test "each step to the side is ten times slower, down to a position a pixel" {
   (x, speed) = each(
@@ -82,8 +83,6 @@ test "a position that was nearly finished is forgotten once an ordinary drag tak
   }
 }
 
-type DragStep = move(i8) | move_precisely(i8, u8) | overshoot(Bool) | scroll(i8) | resize(Content)
-
 test "after any drag, a stroke of many moves is no longer with precision than without" (
   steps: List<DragStep>,
   aside: u8,
@@ -94,24 +93,8 @@ test "after any drag, a stroke of many moves is no longer with precision than wi
   // A precise stroke may finish a position that earlier precise moves began.
   var head_start = 0
   for step in steps.first_items(20) {
-    match step {
-      :move(pixels) => {
-        y += pixels
-        bar.move(on_track(y))
-      }
-      :move_precisely(pixels, x) => {
-        y += pixels
-        bar.move(precisely(y, x))
-        head_start = 1
-      }
-      :overshoot(is_forward) => {
-        y += if is_forward { 650 } else { -650 }
-        bar.move(on_track(y))
-      }
-      :scroll(distance) => bar.scroll_by(distance)
-      :resize(content) => bar.set_content(content.length, 50)
-    }
-
+    play(edit bar, edit y, step)
+    if step is :move_precisely(_, _) { head_start = 1 }
     for stride in [-7, -1, 1, 7] {
       var fast = copy bar, slow = copy bar
       for moves in 1..=100 {
