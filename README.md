@@ -1,7 +1,10 @@
 # scrollbar
-A scrollbar for documents with billions of lines, as a Stet package. You give it the content's length, the visible span, markers and timed pointer events. It gives you rectangles to draw and a whole-number offset. It does no drawing and reads no clock, and it's exact up to 2^63 − 1 positions.
+This Stet package works out a scrollbar for a very long document, such as a log of a billion lines, where one pixel of the bar stands for millions of them. It keeps the thumb big enough to grab, offers a slower drag that can reach any line, and combines markers, such as errors and search hits, into clusters that can be clicked.
 
-Add it to your project with `stet add PATH/TO/THIS/FOLDER ui/scrollbar`.
+You give it the content's length, how much of that is visible, any markers, and the pointer's events with their times. It gives you the rectangles to draw and the *offset*, which is the first position in view. A *position* is whatever you scroll by, such as a line or a byte, and it's exact for up to 2^63 − 1 of them. The package does no drawing and reads no clock.
+
+## Getting started
+In your own Stet project, add the package with `stet add PATH/TO/THIS/FOLDER ui/scrollbar`. Then save this as src/main.stet, and run it with `stet run src/main.stet`. The comments show what it prints.
 
 ```stet
 import ui/scrollbar { Marker, Pointer, Rect, Scrollbar }
@@ -29,12 +32,12 @@ fn main() {
 }
 ```
 
-demo/main.stet plays a longer session and draws each step: `stet build demo/main.stet -o tmp/demo && tmp/demo > tmp/demo.svg`.
+The program in demo/main.stet plays a longer session and draws each step. To make its picture, run `stet build demo/main.stet -o tmp/demo && tmp/demo > tmp/demo.svg` in this folder.
 
 ## How it behaves
-The bounds are split lengthwise into the track and a lane for markers, so the thumb never hides one.
+The bar's rectangle, which is called its *bounds*, is split lengthwise into a *track* for the thumb and a *lane* for markers, so the thumb never hides one.
 
-- **Dragging** moves the thumb with the pointer.
+- **An ordinary drag** moves the thumb with the pointer.
 - **A precision drag** (`is_precise`) is ten times slower, and ten times slower again for each 32 pixels that the pointer is to the side of the bar. Those further steps stop at one position a pixel, so every line can be reached.
 - **A drag beyond an end** leaves the thumb waiting for the pointer to come back, whatever happens to the speed.
 - **A press on the track** turns a page. After 400 ms it repeats every 50 ms, until the thumb is under the pointer.
@@ -131,7 +134,11 @@ Each batch visits every marker. With a million, test/large.stet measured about 5
 - **A marker beyond the content can be shown in place of a real one.** It's kept, and drawn on the last pixel until the content reaches it, and there it may be the most urgent in its cluster. So if you cut the content short with `set_content`, remove those markers with `retain_markers(marker => marker.position < length)`.
 
 ## What's proved
-These hold on either axis, wherever the bar is, and for any options.
+`stet prove --thorough` proves these for every input, on either axis, wherever the bar is, and for any options. The lists on drags, here and in the next section, use these words:
+
+- A *move* is one pointer event, and a *stroke* is a run of moves in one direction.
+- The pointer's *spot* is the place on the thumb that it holds, counted in pixels from the thumb's start.
+- The thumb's *far edge* is the one that a pointer crosses last as it passes over the thumb. On the way down a vertical bar, that's the bottom.
 
 **The thumb and the bounds**
 - The thumb touches an end of the track exactly when the content is at that end.
@@ -145,10 +152,8 @@ These hold on either axis, wherever the bar is, and for any options.
 - A drag never scrolls against the pointer, even if the content has changed since its last move.
 - No move takes the thumb further than the pointer went, whatever came before it. Where a position is longer than a pixel, that's rounded up to a whole position.
 - A single precision move goes no further than an ordinary one would in its place, whatever came before it. Nor does it go further than its speed allows, rounded up to a whole position.
-- The first ordinary move after a grab keeps the same spot of the thumb under the pointer, or else stops at an end. That leaves out content so short that one position moves the thumb more than a pixel.
+- The first ordinary move after a grab keeps the pointer on its spot, or else stops at an end. That leaves out content so short that one position moves the thumb more than a pixel. For later moves, it's only tested.
 - An ordinary move takes the thumb at least as far as the pointer went past the thumb's far edge, or else to an end, whatever came before it. Where a position is longer than a pixel, each move may fall short by less than a position.
-
-That the same spot stays under the pointer after the first move is only tested.
 
 **Paging**
 - A press on the track turns one page, and a tick, move or release turns those that are due by `repeat_delay` and `repeat_interval`.
@@ -172,12 +177,14 @@ That the same spot stays under the pointer after the first move is only tested.
 - An edit doesn't end a press, or change paging's direction or timing. If the thumb is then let go without moving, nothing scrolls. The rules above for any one move or tick hold after an edit too.
 
 ## What's only tested
-- That a precision drag is as fast as its speed, and that small moves add up. If the length changes or a log is edited at every event, it keeps at least half of that speed.
-- That a drag waits for a pointer that's beyond an end, at any speeds, and then goes at the speed that's asked for.
-- That an ordinary drag keeps its spot on the thumb there through any number of changes, or the nearest spot if the thumb has shrunk.
-- That dragging back to the grab restores the exact offset after several moves, or with the pointer off to the side, or in an ordinary drag after growth that's too small to move the thumb.
-- That an ordinary drag scrolls far enough while the pointer hasn't passed the thumb, after its first move, a change of speed, growth or an edit. In short content, that its small moves add up, so that they too end a wait.
-- That a stroke of many moves in one direction is no longer with precision than without. It may lead by one position, if earlier precise moves had begun that one.
-- Which of several equally urgent markers is shown, and the order of those at one position.
-- Which cluster a long marker joins, if it would overlap two.
-- Which reason is given for refusing bounds.
+`stet test --thorough --scripts` checks these on examples and on generated inputs, but they aren't proved.
+
+- A precision drag is as fast as its speed, and its small moves add up. If the length changes or a log is edited at every event, it keeps at least half of that speed.
+- The thumb waits for a pointer that's beyond an end, at any speeds, and then goes at the speed that's asked for.
+- While the thumb waits in an ordinary drag, the pointer keeps its spot through any number of changes to the content, the offset or the bounds. If the thumb has shrunk, it gets the nearest spot.
+- Dragging back to where the thumb was grabbed restores the exact offset after several moves, or with the pointer off to the side, or in an ordinary drag after growth that's too small to move the thumb.
+- An ordinary drag scrolls far enough while the pointer hasn't passed the thumb, after its first move, a change of speed, growth or an edit. In short content, its small moves add up, so that they too end a wait.
+- A stroke scrolls no further with precision than without. It may lead by one position, if earlier precise moves had begun that one.
+- Of several equally urgent markers, a cluster shows the earliest. Markers at one position stay in the order that they were added.
+- A long marker that would overlap two clusters joins the more urgent, and then the earlier.
+- Bounds that are refused get the right reason.
