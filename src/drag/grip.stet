@@ -334,7 +334,7 @@ pub spec fn Grip.slack(self, thumb: Thumb, is_forward: Bool) -> Int {
   max(if is_forward { to_thumb } else { -to_thumb }, 0)
 }
 
-// A move to `pixel` kept up between two offsets, once its slack was taken in.
+// A move to `pixel` kept up from the thumb to an offset, once its slack was taken in.
 spec fn Grip.kept_up(self, thumb: Thumb, pixel: Coordinate, to: Position) -> Bool {
   keeps_up(thumb.scale, pixel - @pixel, @slack(thumb, pixel > @pixel), thumb.offset, to)
 }
