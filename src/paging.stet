@@ -57,6 +57,8 @@ pub fn page_toward(thumb: Thumb, direction: Direction, pixel: Coordinate, most: 
   while enough - too_few > 1 {
     invariant 0 <= too_few < enough <= most
     invariant not has_reached(after_pages(thumb, direction, too_few), direction, pixel)
+
+    // The upper bound is all the pages that are due, or a number that gets there.
     invariant enough == most or has_reached(after_pages(thumb, direction, enough), direction, pixel)
     decreases enough - too_few
 

@@ -100,7 +100,6 @@ pub fn Grip.move_at_speed(
 
   spec old_scroll = at_old_speed - offset
   proof lemmas.slower_is_slow_enough(scale, precision, @precision, distance, old_scroll)
-  proof lemmas.less_is_slow_enough(scale, precision, distance, at_new_speed - offset, old_scroll)
   proof lemmas.further_keeps_up(scale, distance, offset, at_new_speed, at_old_speed)
   if is_put_off { return at_old_speed }
   self = changed
